@@ -1,0 +1,15 @@
+# Notes
+
+## Open questions
+- **Who may ask?** The spec names no sign-in, so anyone who can reach the port can read prices, and can forge an address for the reply to go to. The server is meant for the gateway's private network.
+- **Is a length enough to bill by?** A character that takes two units, such as `€` in GSM-7 or an emoji in UCS-2, can't be split between parts. If one falls on a boundary, a message can need more parts than its length shows. The spec gives the server only the length, so it counts every part as full.
+- **Which of two transfers wins if they move one number to different carriers at the same instant?** Neither: the data is refused, since a guess could misroute messages.
+- **Does a label belong to a route, or to a route and a carrier?** Kenyan carriers each approve their own sender labels, so a label is registered for a route and a carrier together.
+
+## Rules that must always hold
+1. Local and international spellings of a number get the same answer, and a mistyped number is never taken for another one.
+2. A transfer overrides the prefix from its effective time onward, and never before. The latest transfer in effect wins.
+3. A route that can't carry my message is never offered.
+4. Every route that can carry my message is offered, cheapest first.
+5. I'm billed for the fewest parts that hold my message, at exactly the route's price for each.
+6. A bad datagram or a bad edit to the data never stops the lookups, and an answer never mixes two loads of the data.
