@@ -1,0 +1,49 @@
+// Kenyan mobile numbers, and the ways that people type them.
+must only panic explicitly
+
+const digit_count = 9
+
+// What may be dialed before the nine digits. 000 is Kenya's own code for an international call, and
+// the 0 that some people keep after the country code comes from "+254 (0) 712 345 678".
+const lead_ins: List<Text> = [
+  "", "0", "254", "+254", "00254", "000254", "2540", "+2540", "002540", "0002540",
+]
+
+// A number is just its nine national digits, so no later step can tell how it was spelled.
+pub type Number = Text where is_mobile(it)
+
+pub fn is_mobile(digits: [u8]) -> Bool {
+  digits.size == digit_count and digits[0] is '1' | '7' and digits.all(digit => digit.is_digit())
+}
+
+// Returns none unless this is a spelling of a Kenyan mobile number.
+pub fn normalize(typed: Str) -> Number? { from_dialed(without_separators(typed)) }
+
+pub fn international(number: Number) -> Text { "+254{number}" }
+
+fn from_dialed(dialed: Str) -> Number? {
+  for lead_in in lead_ins {
+    if dialed.strip_prefix(lead_in) is some(digits) and is_mobile(digits) { return digits }
+  }
+
+  none
+}
+
+fn without_separators(typed: Str) -> Text {
+  var dialed = ""
+  for character in typed.chars {
+    if not is_separator(character) { dialed.push_char(character) }
+  }
+
+  dialed
+}
+
+table is_separator(character: Char) -> Bool {
+  ' ' or '\t' or '-' or '.' or '(' or ')' => true
+
+  // A number that's pasted from a contact or a document can have no-break spaces, typeset dashes
+  // and invisible marks of text direction.
+  '\u{a0}' or '\u{202f}' or '\u{2010}'..='\u{2014}' => true
+  '\u{200e}' or '\u{202a}' or '\u{202c}' or '\u{202d}' => true
+  else                                    => false
+}
