@@ -21,15 +21,30 @@ pub fn normalize(typed: Str) -> Number? { from_dialed(without_separators(typed))
 
 pub fn international(number: Number) -> Text { "+254{number}" }
 
+// **Spellings.** The local and international spellings of every number are accepted, as that
+// number.
+pub proof fn spellings_agree(typed: Str, number: Number) {
+  spec dialed = without_separators(typed)
+
+  claim if dialed == number or dialed == "0" + number { normalize(typed) == number }
+  claim if dialed == "+254" + number or dialed == "254" + number { normalize(typed) == number }
+  claim if dialed == "00254" + number or dialed == "000254" + number { normalize(typed) == number }
+}
+
 fn from_dialed(dialed: Str) -> Number? {
-  for lead_in in lead_ins {
-    if dialed.strip_prefix(lead_in) is some(digits) and is_mobile(digits) { return digits }
+  // No digit is dropped or made up to get a number, so a mistyped one isn't taken for another.
+  claim if result is some(number) {
+    any lead_in in lead_ins { dialed == lead_in + number }
   }
 
-  none
+  digits = dialed.last_bytes(digit_count)
+  lead_in = try dialed.strip_suffix(digits)
+  if is_mobile(digits) and lead_ins.has(lead_in) { digits } else { none }
 }
 
 fn without_separators(typed: Str) -> Text {
+  claim result.char_list() == typed.char_list().filter(character => not is_separator(character))
+
   var dialed = ""
   for character in typed.chars {
     if not is_separator(character) { dialed.push_char(character) }
