@@ -15,7 +15,8 @@ fn send(datagram: [u8], client: Str = "sender") -> Text {
 
 test "a request is answered with its id" {
   with_server(() => {
-    expect send(`{"id":"a","number":"0712 345 678"}`) == `{"reply_to":"a","number":"+254712345678"}`
+    expect send(`{"id":"a","number":"0712 345 678","length":161,"alphabet":"gsm7"}`)
+      == `{"reply_to":"a","number":"+254712345678","parts":2}`
     expect send(`{"id":"b","number":"0712"}`) == `{"reply_to":"b","error":"bad_number"}`
   })
 }

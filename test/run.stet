@@ -11,7 +11,11 @@ fn main() {
   if Exec.stream(server, :output)?.next() is none { panic("the server didn't start") }
 
   :ok(socket) = Udp.connect("127.0.0.1", port) else panic("there's no socket")
-  if Udp.write(socket, `{"id":"a","number":"0712345678"}`) is not :sent { panic("couldn't send") }
+  if Udp.write(socket, `{"id":"a","number":"0712345678","length":1,"alphabet":"gsm7"}`)
+      is not :sent {
+    panic("couldn't send")
+  }
+
   var reply = List<u8>()
   _ = Udp.receive(socket, edit reply, 65_536)
   if not reply.contains("+254712345678") { panic("wrong reply") }

@@ -1,0 +1,37 @@
+// Returns the reply to a valid request in which one field's JSON is replaced, or left out if none.
+fn reply_with(field: Str, value: Str?) -> Text? {
+  usual = [("id", `"a"`), ("number", `"0712345678"`), ("length", "161"), ("alphabet", `"gsm7"`)]
+  var members =
+    usual.filter(((name, _)) => name != field).map(((name, text)) => "\"{name}\":{text}")
+  if value is some(text) { members.push("\"{field}\":{text}") }
+  reply("\{{members.join(",")}}")
+}
+
+test "a refusal says which field is wrong" {
+  (field, value, error) = each(
+    ("number", `"0712"`, "bad_number"),
+    ("number", "712345678", "bad_number"),
+    ("length", "-1", "bad_length"),
+    ("length", "1.5", "bad_length"),
+    ("length", "99999999999999999999", "bad_length"),
+    ("length", "39016", "too_long"),
+    ("alphabet", `"latin1"`, "bad_alphabet"),
+  )
+  expect reply_with(field, value) == "\{\"reply_to\":\"a\",\"error\":\"{error}\"}"
+}
+
+test "no field has a default" {
+  field = each("number", "length", "alphabet")
+  expect reply_with(field, none) == "\{\"reply_to\":\"a\",\"error\":\"bad_{field}\"}"
+}
+
+test "a datagram is a request only if its id is a string of up to 256 bytes" {
+  expect reply_with("id", none) is none
+  expect reply_with("id", "7") is none
+  expect reply_with("id", json.quote("x".repeat(256))) is not none
+  expect reply_with("id", json.quote("x".repeat(257))) is none
+}
+
+test "an unknown field is ignored" {
+  expect reply_with("campaign", "7") == reply_with("campaign", none)
+}
