@@ -1,4 +1,4 @@
-// route-lookup --listen HOST:PORT
+// route-lookup --listen HOST:PORT --data FOLDER
 //
 // A UDP server that finds the routes for a text message. README.md describes the protocol.
 import cli
@@ -6,10 +6,12 @@ import io
 import net
 import serving
 import tasks
+import ./directory { Directory }
 import ./protocol
 
 data Options is cli.Cli {
   listen: net.Address,  // where senders send their requests
+  data: cli.File,       // the folder that holds the CSV files
 }
 
 data Datagram { sender: net.Peer, bytes: List<u8> }
@@ -23,29 +25,31 @@ fn next_datagram(socket: net.Socket) -> tasks.Next<Datagram> {
   }
 }
 
-fn answer(socket: net.Socket, datagram: Datagram) {
-  reply = protocol.reply(datagram.bytes) else return
+fn answer(socket: net.Socket, loaded: Directory, datagram: Datagram) {
+  reply = protocol.reply(loaded, datagram.bytes) else return
 
   // A lookup changes nothing, so a sender whose reply is lost just asks again.
   _ = Udp.reply(socket, datagram.sender, reply)
 }
 
 // Returns true if it was canceled, and false if the socket failed.
-fn serve(socket: net.Socket) -> Bool {
+fn serve(socket: net.Socket, loaded: Directory) -> Bool {
   tasks.workers<Datagram>(
     limits: tasks.request_limits,
     () => next_datagram(socket),
-    datagram => answer(socket, datagram),
+    datagram => answer(socket, loaded, datagram),
   )
   tasks.is_canceled()
 }
 
-// The exit code is 2 for a bad option, and 1 for any other failure.
+// The exit code is 2 for a bad option or bad data, and 1 for any other failure.
 fn main() -> u8 {
   options = cli.read<Options>("route-lookup")
+  loaded = directory.parse(directory.read_files(options.data.path()))
   _serving = serving.begin()
   socket = net.listen_udp(options.listen.host, options.listen.port)
   Console.line("listening on {options.listen}")
-  was_told_to_stop = tasks.cancel_when(() => serve(socket), () => { _ = Signal.wait_for_term() })
+  was_told_to_stop =
+    tasks.cancel_when(() => serve(socket, loaded), () => { _ = Signal.wait_for_term() })
   if was_told_to_stop { 0 } else { io.report(1, "the socket failed") }
 }

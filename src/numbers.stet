@@ -12,8 +12,15 @@ const lead_ins: List<Text> = [
 // A number is just its nine national digits, so no later step can tell how it was spelled.
 pub type Number = Text where is_mobile(it)
 
-pub fn is_mobile(digits: [u8]) -> Bool {
-  digits.size == digit_count and digits[0] is '1' | '7' and digits.all(digit => digit.is_digit())
+// The start of a number's nine digits.
+pub type Prefix = Text where is_prefix(it)
+
+pub fn is_mobile(digits: [u8]) -> Bool { digits.size == digit_count and is_prefix(digits) }
+
+pub fn is_prefix(digits: [u8]) -> Bool {
+  1 <= digits.size <= digit_count
+    and digits[0] is '1' | '7'
+    and digits.all(digit => digit.is_digit())
 }
 
 // Returns none unless this is a spelling of a Kenyan mobile number.

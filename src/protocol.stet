@@ -1,5 +1,6 @@
 // A request is one datagram that holds a JSON object, and so is its reply.
 import json { Json }
+import ./directory { Directory }
 import ./messages { Alphabet, Parts }
 import ./numbers { Number }
 
@@ -8,20 +9,20 @@ const max_id_size = 256
 
 data Request { number: Number, parts: Parts }
 
-type Refusal = bad_number | bad_length | bad_alphabet | too_long
+type Refusal = bad_number | bad_length | bad_alphabet | too_long | unknown_number
 
 // A reply has no `id`, so it can't be taken for a request. Otherwise one forged datagram could set
 // two servers answering each other forever.
-data Answered is Json { reply_to: Text, number: Text, parts: Parts }
+data Answered is Json { reply_to: Text, number: Text, carrier: Text, parts: Parts }
 data Refused is Json { reply_to: Text, error: Refusal }
 
 // Returns none if the datagram isn't a request.
-pub fn reply(datagram: [u8]) -> Text? {
+pub fn reply(directory: Directory, datagram: [u8]) -> Text? {
   fields = json.parse(datagram) catch _ { return none }
   id = try fields.at("id").as_text()
   if id.size > max_id_size { return none }
 
-  answer(id, read_request(fields.root())) catch error {
+  answer(directory, id, read_request(fields.root())) catch error {
     json.encode(Refused { reply_to: id, error })
   }
 }
@@ -37,7 +38,8 @@ fn read_request(fields: json.Node) -> Request fails Refusal {
   Request { number, parts }
 }
 
-fn answer(id: Str, request: Request) -> Text {
+fn answer(directory: Directory, id: Str, request: Request) -> Text fails Refusal {
   Request { number, parts } = request
-  json.encode(Answered { reply_to: id, number: numbers.international(number), parts })
+  carrier = directory.carriers.by_prefix(number) else fail :unknown_number
+  json.encode(Answered { reply_to: id, number: numbers.international(number), carrier, parts })
 }

@@ -1,16 +1,20 @@
+import ./directory
+import ./samples
+
 // Returns the reply to a valid request in which one field's JSON is replaced, or left out if none.
 fn reply_with(field: Str, value: Str?) -> Text? {
   usual = [("id", `"a"`), ("number", `"0712345678"`), ("length", "161"), ("alphabet", `"gsm7"`)]
   var members =
     usual.filter(((name, _)) => name != field).map(((name, text)) => "\"{name}\":{text}")
   if value is some(text) { members.push("\"{field}\":{text}") }
-  reply("\{{members.join(",")}}")
+  reply(directory.parse(samples.files()), "\{{members.join(",")}}")
 }
 
 test "a refusal says which field is wrong" {
   (field, value, error) = each(
     ("number", `"0712"`, "bad_number"),
     ("number", "712345678", "bad_number"),
+    ("number", `"0799000000"`, "unknown_number"),
     ("length", "-1", "bad_length"),
     ("length", "1.5", "bad_length"),
     ("length", "99999999999999999999", "bad_length"),

@@ -1,11 +1,13 @@
 // Tries the built server over a real socket.
 import exec
+import io
 import settings
 
 fn main() {
   program = Env.get("PROGRAM") else panic("PROGRAM isn't set")
   port = settings.port("PORT") else panic("PORT isn't set")
-  command = exec.any_program(program, ["--listen", "127.0.0.1:{port}"])
+  io.save("prefixes.csv", "prefix,carrier\n07,safaricom\n")
+  command = exec.any_program(program, ["--listen", "127.0.0.1:{port}", "--data", "."])
   :started(server) = exec.start(command, exec.Start { output: :pipe, error: :inherit })
     else panic("the server didn't start")
   if Exec.stream(server, :output)?.next() is none { panic("the server didn't start") }

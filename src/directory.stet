@@ -1,0 +1,62 @@
+// All that lookups read, and the operator's CSV files that it comes from.
+import csv
+import io
+import settings
+import system
+import ./carriers { Carrier, Carriers }
+import ./numbers { Prefix }
+
+pub data Directory { carriers: Carriers }
+
+// The text of each file.
+pub data Files { prefixes: Text }
+
+data PrefixRow is csv.Csv { prefix: Text, carrier: Carrier }
+
+table RowProblem  | message: Str {
+  bad_prefix      | "the prefix must be the start of a mobile number, such as 071"
+  repeated_prefix | "the prefix is already listed"
+}
+
+pub fn read_files(folder: Path) -> Files {
+  Files { prefixes: io.read_text("{folder}/prefixes.csv") }
+}
+
+// One bad row refuses all of the data, since skipping it could misroute messages.
+pub fn parse(files: Files) -> Directory fails settings.Invalid {
+  var directory = Directory { carriers: Carriers() }
+  each_row<PrefixRow>("prefixes.csv", files.prefixes, row => directory.add_prefix(row))
+  directory
+}
+
+fn each_row<Row: csv.Csv + Owned>(file_name: Literal, text: Str, add: fn(Row) fails RowProblem)
+    fails settings.Invalid {
+  var reader = csv.named_reader(text, ',') catch e { fail invalid(file_name, "{e}") }
+
+  // Without this, an empty file or a lone row with no header would pass for a table with no rows.
+  for column in csv.column_names<Row>() {
+    if not reader.names.any(name => name.trim() == column) {
+      fail invalid(file_name, "the header has no column named {column}")
+    }
+  }
+
+  while reader.next() catch e { fail invalid(file_name, "{e}") } {
+    row = reader.decode<Row>(csv.RecordOptions { trim_cells: true }) catch e {
+      fail invalid(file_name, "{e}")
+    }
+
+    add(row) catch problem {
+      fail invalid(file_name, "line {reader.line}: {problem.message}")
+    }
+  }
+}
+
+fn invalid(file_name: Literal, reason: Str) -> settings.Invalid {
+  settings.invalid(file_name, system.unquoted_line(reason))
+}
+
+fn Directory.add_prefix(edit self, row: PrefixRow) fails RowProblem {
+  // A spreadsheet may have dropped the leading zero.
+  prefix = Prefix.of(row.prefix.trim_prefix("0")) else fail :bad_prefix
+  if not @carriers.add_prefix(prefix, row.carrier) { fail :repeated_prefix }
+}
