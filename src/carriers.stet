@@ -1,11 +1,16 @@
-// Which carrier a number belongs to.
+// Which carrier a number belongs to at a given time.
 must only panic explicitly
 
 import ./numbers { Number, Prefix }
 
 pub type Carrier = Text where 1 <= it.size <= 64, "must have 1 to 64 bytes"
 
-pub type Carriers { prefixes: Map<Text, Carrier> = Map() }
+pub data Transfer { carrier: Carrier, effective: Moment }
+
+pub type Carriers {
+  prefixes: Map<Text, Carrier> = Map(),
+  transfers: Map<Text, List<Transfer>> = Map(),  // by number, and in no particular order
+}
 
 pub fn Carriers.new() -> Carriers { Carriers {} }
 
@@ -16,8 +21,55 @@ pub fn Carriers.add_prefix(edit self, prefix: Prefix, carrier: Carrier) -> Bool 
   true
 }
 
+spec fn Carriers.history(self, number: Str) -> [Transfer] { @transfers.get(number) else [] }
+
+// Returns false, and changes nothing, if the number goes to another carrier at the same instant.
+pub fn Carriers.add_transfer(edit self, number: Number, transfer: Transfer) -> Bool {
+  spec before = (old self).history(number)
+
+  claim result == every other in before {
+    other.effective != transfer.effective or other.carrier == transfer.carrier
+  }
+
+  claim @history(number) == if result { before + [transfer] } else { before }
+
+  // One customer's transfer never moves anyone else.
+  claim identical(@prefixes, old @prefixes)
+  claim every other: Text {
+    other == number or @history(other) == (old self).history(other)
+  }
+
+  edit history = @transfers.get_or_insert(number, [])
+  if history.any(other => other.effective == transfer.effective and other != transfer) {
+    return false
+  }
+
+  history.push(transfer)
+  true
+}
+
+// Returns none if the number has neither a prefix nor a transfer that's in effect.
+pub fn Carriers.carrier_at(self, number: Number, now: Moment) -> Carrier? {
+  spec history = @history(number)
+
+  // **Transfers.** The prefix decides until a transfer takes effect, and then the latest one does.
+  claim if history.all(transfer => now < transfer.effective) {
+    result == @by_prefix(number)
+  } else {
+    any latest in history {
+      result == latest.carrier
+        and latest.effective <= now
+        and not history.any(other => latest.effective < other.effective <= now)
+    }
+  }
+
+  transfers = @transfers.get(number) else return @by_prefix(number)
+  in_effect = transfers.filter(transfer => transfer.effective <= now)
+  in_effect.max_by(transfer => transfer.effective)?.carrier else @by_prefix(number)
+}
+
 // The carrier that the number was first allocated to.
-pub fn Carriers.by_prefix(self, number: Number) -> Carrier? {
+fn Carriers.by_prefix(self, number: Number) -> Carrier? {
   // The longest prefix that matches decides.
   claim (result is none) == every size in 1..=number.size { not @prefixes.has(number[..size]) }
   claim every size in 1..=number.size {

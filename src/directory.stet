@@ -3,29 +3,39 @@ import csv
 import io
 import settings
 import system
-import ./carriers { Carrier, Carriers }
+import time
+import ./carriers { Carrier, Carriers, Transfer }
 import ./numbers { Prefix }
 
-pub data Directory { carriers: Carriers }
+pub type Directory { pub readonly carriers: Carriers, carrier_names: Set<Text> = Set() }
 
 // The text of each file.
-pub data Files { prefixes: Text }
+pub data Files { prefixes: Text, transfers: Text }
 
 data PrefixRow is csv.Csv { prefix: Text, carrier: Carrier }
+data TransferRow is csv.Csv { number: Text, carrier: Carrier, effective: Text }
 
-table RowProblem  | message: Str {
-  bad_prefix      | "the prefix must be the start of a mobile number, such as 071"
-  repeated_prefix | "the prefix is already listed"
+table RowProblem       | message: Str {
+  bad_prefix           | "the prefix must be the start of a mobile number, such as 071"
+  repeated_prefix      | "the prefix is already listed"
+  unknown_carrier      | "the carrier isn't in prefixes.csv"
+  bad_number           | "the number isn't a Kenyan mobile number"
+  bad_time             | "the effective time must be like 2026-03-01T00:00:00+03:00"
+  conflicting_transfer | "the number goes to another carrier at the same time"
 }
 
 pub fn read_files(folder: Path) -> Files {
-  Files { prefixes: io.read_text("{folder}/prefixes.csv") }
+  Files {
+    prefixes: io.read_text("{folder}/prefixes.csv"),
+    transfers: io.read_text("{folder}/transfers.csv"),
+  }
 }
 
 // One bad row refuses all of the data, since skipping it could misroute messages.
 pub fn parse(files: Files) -> Directory fails settings.Invalid {
   var directory = Directory { carriers: Carriers() }
   each_row<PrefixRow>("prefixes.csv", files.prefixes, row => directory.add_prefix(row))
+  each_row<TransferRow>("transfers.csv", files.transfers, row => directory.add_transfer(row))
   directory
 }
 
@@ -59,4 +69,18 @@ fn Directory.add_prefix(edit self, row: PrefixRow) fails RowProblem {
   // A spreadsheet may have dropped the leading zero.
   prefix = Prefix.of(row.prefix.trim_prefix("0")) else fail :bad_prefix
   if not @carriers.add_prefix(prefix, row.carrier) { fail :repeated_prefix }
+  @carrier_names.add(row.carrier)
+}
+
+// A misspelled carrier would otherwise be a new one, which no message could reach.
+fn Directory.check_carrier(self, carrier: Str) fails RowProblem {
+  if not @carrier_names.has(carrier) { fail :unknown_carrier }
+}
+
+fn Directory.add_transfer(edit self, row: TransferRow) fails RowProblem {
+  @check_carrier(row.carrier)
+  number = numbers.normalize(row.number) else fail :bad_number
+  effective = time.parse(row.effective) else fail :bad_time
+  transfer = Transfer { carrier: row.carrier, effective }
+  if not @carriers.add_transfer(number, transfer) { fail :conflicting_transfer }
 }

@@ -7,7 +7,8 @@ fn problem_with(files: Files) -> Text {
 
 test "a spreadsheet's export is read" {
   prefixes = "\u{feff}carrier,note,prefix\r\n airtel ,\"new, 2019\",10\r\n\r\n"
-  expect parse(Files { prefixes }).carriers.by_prefix("100000000") == "airtel"
+  loaded = parse(Files { ..samples.files(), prefixes: prefixes + "telkom,,77" })
+  expect loaded.carriers.carrier_at("100000000", Clock.now()) == "airtel"
 }
 
 test "a bad prefix is refused, with its line" {
@@ -28,4 +29,23 @@ test "a bad prefix is refused, with its line" {
 test "a file needs its header, even if it has no rows" {
   message = problem_with(Files { ..samples.files(), prefixes: each("", "071,safaricom") })
   expect message == "prefixes.csv: the header has no column named prefix"
+}
+
+test "a transfer's time is read with its offset" {
+  loaded = parse(samples.files())
+  midnight_in_nairobi = time.parse("2020-02-29T21:00:00Z") else panic("that's a time")
+  expect loaded.carriers.carrier_at("710000001", midnight_in_nairobi - 1us) == "safaricom"
+  expect loaded.carriers.carrier_at("710000001", midnight_in_nairobi) == "airtel"
+}
+
+test "a bad transfer is refused, with its line" {
+  (row, problem) = each(
+    ("071000000,airtel,2021-01-01T00:00:00Z", RowProblem.bad_number),
+    ("0710000002,airtell,2021-01-01T00:00:00Z", RowProblem.unknown_carrier),
+    ("0710000002,airtel,2021-01-01T00:00:00", RowProblem.bad_time),
+    ("0710000002,airtel,2021-02-30T00:00:00Z", RowProblem.bad_time),
+    ("710000001,telkom,2020-02-29T21:00:00Z", RowProblem.conflicting_transfer),
+  )
+  message = problem_with(Files { ..samples.files(), transfers: samples.transfers + row })
+  expect message == "transfers.csv: line 4: {problem.message}"
 }

@@ -26,7 +26,7 @@ fn next_datagram(socket: net.Socket) -> tasks.Next<Datagram> {
 }
 
 fn answer(socket: net.Socket, loaded: Directory, datagram: Datagram) {
-  reply = protocol.reply(loaded, datagram.bytes) else return
+  reply = protocol.reply(loaded, datagram.bytes, Clock.now()) else return
 
   // A lookup changes nothing, so a sender whose reply is lost just asks again.
   _ = Udp.reply(socket, datagram.sender, reply)

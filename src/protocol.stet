@@ -17,12 +17,12 @@ data Answered is Json { reply_to: Text, number: Text, carrier: Text, parts: Part
 data Refused is Json { reply_to: Text, error: Refusal }
 
 // Returns none if the datagram isn't a request.
-pub fn reply(directory: Directory, datagram: [u8]) -> Text? {
+pub fn reply(directory: Directory, datagram: [u8], now: Moment) -> Text? {
   fields = json.parse(datagram) catch _ { return none }
   id = try fields.at("id").as_text()
   if id.size > max_id_size { return none }
 
-  answer(directory, id, read_request(fields.root())) catch error {
+  answer(directory, id, read_request(fields.root()), now) catch error {
     json.encode(Refused { reply_to: id, error })
   }
 }
@@ -38,8 +38,8 @@ fn read_request(fields: json.Node) -> Request fails Refusal {
   Request { number, parts }
 }
 
-fn answer(directory: Directory, id: Str, request: Request) -> Text fails Refusal {
+fn answer(directory: Directory, id: Str, request: Request, now: Moment) -> Text fails Refusal {
   Request { number, parts } = request
-  carrier = directory.carriers.by_prefix(number) else fail :unknown_number
+  carrier = directory.carriers.carrier_at(number, now) else fail :unknown_number
   json.encode(Answered { reply_to: id, number: numbers.international(number), carrier, parts })
 }

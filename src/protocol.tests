@@ -7,7 +7,7 @@ fn reply_with(field: Str, value: Str?) -> Text? {
   var members =
     usual.filter(((name, _)) => name != field).map(((name, text)) => "\"{name}\":{text}")
   if value is some(text) { members.push("\"{field}\":{text}") }
-  reply(directory.parse(samples.files()), "\{{members.join(",")}}")
+  reply(directory.parse(samples.files()), "\{{members.join(",")}}", Clock.now())
 }
 
 test "a refusal says which field is wrong" {

@@ -7,6 +7,7 @@ fn main() {
   program = Env.get("PROGRAM") else panic("PROGRAM isn't set")
   port = settings.port("PORT") else panic("PORT isn't set")
   io.save("prefixes.csv", "prefix,carrier\n07,safaricom\n")
+  io.save("transfers.csv", "number,carrier,effective\n")
   command = exec.any_program(program, ["--listen", "127.0.0.1:{port}", "--data", "."])
   :started(server) = exec.start(command, exec.Start { output: :pipe, error: :inherit })
     else panic("the server didn't start")
