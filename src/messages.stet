@@ -11,6 +11,11 @@ pub table Alphabet | single_part_length: Int | joined_part_length: Int {
 // That header counts the parts in one byte.
 pub type Parts = Int where 1 <= it <= 255
 
+// The sender's name, as the recipient sees it.
+pub type Label = Text where not it.is_empty(), "can't be empty"
+
+pub data Message { label: Label, alphabet: Alphabet, parts: Parts }
+
 // Written from the sizes in 3GPP TS 23.040, as a check on the table above.
 spec fn fits(length: Int, alphabet: Alphabet, parts: Int) -> Bool {
   unit_bits = if alphabet is :gsm7 { 7 } else { 16 }
