@@ -5,15 +5,23 @@ import settings
 import system
 import time
 import ./carriers { Carrier, Carriers, Transfer }
+import ./messages { Alphabet, Label }
 import ./numbers { Prefix }
+import ./routes { Price, Route, RouteName, Routes }
 
-pub type Directory { pub readonly carriers: Carriers, carrier_names: Set<Text> = Set() }
+pub type Directory {
+  pub readonly carriers: Carriers,
+  pub readonly routes: Routes,
+  carrier_names: Set<Text> = Set(),
+}
 
 // The text of each file.
-pub data Files { prefixes: Text, transfers: Text }
+pub data Files { prefixes: Text, transfers: Text, routes: Text, labels: Text }
 
 data PrefixRow is csv.Csv { prefix: Text, carrier: Carrier }
 data TransferRow is csv.Csv { number: Text, carrier: Carrier, effective: Text }
+data RouteRow is csv.Csv { route: RouteName, carrier: Carrier, price: Price, alphabets: Text }
+data LabelRow is csv.Csv { route: RouteName, carrier: Carrier, label: Label }
 
 table RowProblem       | message: Str {
   bad_prefix           | "the prefix must be the start of a mobile number, such as 071"
@@ -22,20 +30,28 @@ table RowProblem       | message: Str {
   bad_number           | "the number isn't a Kenyan mobile number"
   bad_time             | "the effective time must be like 2026-03-01T00:00:00+03:00"
   conflicting_transfer | "the number goes to another carrier at the same time"
+  bad_alphabets        | "the alphabets must be gsm7, ucs2, or both with a space between"
+  repeated_route       | "the route is already listed for this carrier"
+  too_many_routes      | "the carrier has more routes than a reply can hold"
+  unknown_route        | "routes.csv has no such route to this carrier"
 }
 
 pub fn read_files(folder: Path) -> Files {
   Files {
     prefixes: io.read_text("{folder}/prefixes.csv"),
     transfers: io.read_text("{folder}/transfers.csv"),
+    routes: io.read_text("{folder}/routes.csv"),
+    labels: io.read_text("{folder}/labels.csv"),
   }
 }
 
 // One bad row refuses all of the data, since skipping it could misroute messages.
 pub fn parse(files: Files) -> Directory fails settings.Invalid {
-  var directory = Directory { carriers: Carriers() }
+  var directory = Directory { carriers: Carriers(), routes: Routes() }
   each_row<PrefixRow>("prefixes.csv", files.prefixes, row => directory.add_prefix(row))
   each_row<TransferRow>("transfers.csv", files.transfers, row => directory.add_transfer(row))
+  each_row<RouteRow>("routes.csv", files.routes, row => directory.add_route(row))
+  each_row<LabelRow>("labels.csv", files.labels, row => directory.add_label(row))
   directory
 }
 
@@ -83,4 +99,24 @@ fn Directory.add_transfer(edit self, row: TransferRow) fails RowProblem {
   effective = time.parse(row.effective) else fail :bad_time
   transfer = Transfer { carrier: row.carrier, effective }
   if not @carriers.add_transfer(number, transfer) { fail :conflicting_transfer }
+}
+
+fn Directory.add_route(edit self, row: RouteRow) fails RowProblem {
+  @check_carrier(row.carrier)
+  var alphabets = List<Alphabet>()
+  for name in row.alphabets.words() {
+    alphabets.push(Alphabet.from_name(name) else fail :bad_alphabets)
+  }
+
+  if alphabets.is_empty() { fail :bad_alphabets }
+
+  match @routes.add(row.carrier, Route { name: row.route, price: row.price, alphabets }) {
+    :added => {}
+    :repeated => fail :repeated_route
+    :too_many => fail :too_many_routes
+  }
+}
+
+fn Directory.add_label(edit self, row: LabelRow) fails RowProblem {
+  if not @routes.register(row.carrier, row.route, row.label) { fail :unknown_route }
 }

@@ -7,7 +7,7 @@ fn problem_with(files: Files) -> Text {
 
 test "a spreadsheet's export is read" {
   prefixes = "\u{feff}carrier,note,prefix\r\n airtel ,\"new, 2019\",10\r\n\r\n"
-  loaded = parse(Files { ..samples.files(), prefixes: prefixes + "telkom,,77" })
+  loaded = parse(Files { ..samples.files(), prefixes: prefixes + "telkom,,77\nsafaricom,,71" })
   expect loaded.carriers.carrier_at("100000000", Clock.now()) == "airtel"
 }
 
@@ -48,4 +48,30 @@ test "a bad transfer is refused, with its line" {
   )
   message = problem_with(Files { ..samples.files(), transfers: samples.transfers + row })
   expect message == "transfers.csv: line 4: {problem.message}"
+}
+
+test "a bad route is refused, with its line" {
+  (row, problem) = each(
+    ("hub,safaricm,10,gsm7", RowProblem.unknown_carrier),
+    ("hub,safaricom,10,", RowProblem.bad_alphabets),
+    ("hub,safaricom,10,gsm7 latin1", RowProblem.bad_alphabets),
+    ("budget,safaricom,10,ucs2", RowProblem.repeated_route),
+  )
+  message = problem_with(Files { ..samples.files(), routes: samples.routes + row })
+  expect message == "routes.csv: line 5: {problem.message}"
+}
+
+test "a price is never rounded or guessed" {
+  price = each("", "-1", "0.8", "free", "1000000000001")
+  message =
+    problem_with(Files { ..samples.files(), routes: samples.routes + "hub,airtel,{price},gsm7" })
+  expect message.starts_with("routes.csv: ")
+    and message.contains("price")
+    and message.contains("line 5")
+}
+
+test "a label needs a route to its carrier" {
+  row = each("budget,airtel,DUKA", "direct,telkom,DUKA", "hub,safaricom,DUKA")
+  message = problem_with(Files { ..samples.files(), labels: samples.labels + row })
+  expect message == "labels.csv: line 5: {RowProblem.unknown_route.message}"
 }

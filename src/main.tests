@@ -1,8 +1,9 @@
 // These tests run the real main on a simulated network, disk and clock.
+import json
 import server/scenarios {
   checkpoint, run_command, send_sigterm, start, udp_connect_to, wait, write_bytes, write_file,
 }
-import ./samples
+import ./samples { Lookup }
 
 with scenarios
 
@@ -11,7 +12,12 @@ fn with_server(autostart: Bool = true, scenario: fn()) {
     main,
     autostart,
     settings: ["--listen", "127.0.0.1:8090", "--data", "data"],
-    files: [("data/prefixes.csv", samples.prefixes), ("data/transfers.csv", samples.transfers)],
+    files: [
+      ("data/prefixes.csv", samples.prefixes),
+      ("data/transfers.csv", samples.transfers),
+      ("data/routes.csv", samples.routes),
+      ("data/labels.csv", samples.labels),
+    ],
     scenario,
   )
 }
@@ -22,18 +28,25 @@ fn send(datagram: [u8], client: Str = "sender") -> Text {
   write_bytes(client, datagram, 200ms).bytes().utf8_lossy()
 }
 
-fn look_up(number: Str, client: Str = "sender") -> Text {
-  send(
-    `{"id":"a","number":"NUMBER","length":161,"alphabet":"gsm7"}`.replace("NUMBER", number),
-    client,
-  )
+fn look_up(number: Str) -> Text { send(json.encode(Lookup { number })) }
+
+test "a lookup gives the carrier, the parts and the routes, however the number is spelled" {
+  with_server(() => {
+    for number in ["0712 345 678", "+254712345678"] {
+      expect look_up(number)
+        == `{"reply_to":"a","number":"+254712345678","carrier":"safaricom","parts":2,"routes":[`
+          + `{"route":"budget","price":45,"total":90},{"route":"direct","price":80,"total":160}]}`
+    }
+
+    expect look_up("0712") == `{"reply_to":"a","error":"bad_number"}`
+  })
 }
 
-test "a request is answered with its id" {
+test "a transferred number gets its new carrier's routes" {
   with_server(() => {
-    expect send(`{"id":"a","number":"0712 345 678","length":161,"alphabet":"gsm7"}`)
-      == `{"reply_to":"a","number":"+254712345678","carrier":"safaricom","parts":2}`
-    expect send(`{"id":"b","number":"0712"}`) == `{"reply_to":"b","error":"bad_number"}`
+    expect look_up("0710000001").ends_with(
+      `"carrier":"airtel","parts":2,"routes":[{"route":"direct","price":60,"total":120}]}`
+    )
   })
 }
 
@@ -41,6 +54,7 @@ test "noise and the server's own replies go unanswered, and the server carries o
   with_server(() => {
     refusal = send(`{"id":"a"}`)
     expect send(refusal) == ""
+    expect send(look_up("0712345678")) == ""
     expect send([0, 1, 0xff]) == ""
     expect send("[".repeat(5000)) == ""
     expect send(`{"id":"a"}`) == `{"reply_to":"a","error":"bad_number"}`

@@ -1,9 +1,15 @@
 import ./directory
-import ./samples
+import ./samples { Lookup }
 
 // Returns the reply to a valid request in which one field's JSON is replaced, or left out if none.
 fn reply_with(field: Str, value: Str?) -> Text? {
-  usual = [("id", `"a"`), ("number", `"0712345678"`), ("length", "161"), ("alphabet", `"gsm7"`)]
+  usual = [
+    ("id", `"a"`),
+    ("number", `"0712345678"`),
+    ("label", `"DUKA"`),
+    ("length", "161"),
+    ("alphabet", `"gsm7"`),
+  ]
   var members =
     usual.filter(((name, _)) => name != field).map(((name, text)) => "\"{name}\":{text}")
   if value is some(text) { members.push("\"{field}\":{text}") }
@@ -15,6 +21,7 @@ test "a refusal says which field is wrong" {
     ("number", `"0712"`, "bad_number"),
     ("number", "712345678", "bad_number"),
     ("number", `"0799000000"`, "unknown_number"),
+    ("label", `""`, "bad_label"),
     ("length", "-1", "bad_length"),
     ("length", "1.5", "bad_length"),
     ("length", "99999999999999999999", "bad_length"),
@@ -25,7 +32,7 @@ test "a refusal says which field is wrong" {
 }
 
 test "no field has a default" {
-  field = each("number", "length", "alphabet")
+  field = each("number", "label", "length", "alphabet")
   expect reply_with(field, none) == "\{\"reply_to\":\"a\",\"error\":\"bad_{field}\"}"
 }
 
@@ -38,4 +45,27 @@ test "a datagram is a request only if its id is a string of up to 256 bytes" {
 
 test "an unknown field is ignored" {
   expect reply_with("campaign", "7") == reply_with("campaign", none)
+}
+
+// JSON writes each of these control characters as six bytes.
+fn widest(size: Size) -> Text { "\u{1}".repeat(size) }
+
+test "the largest reply fits in a datagram, and one more route is refused" {
+  carrier = widest(64)
+  var files = samples.files()
+  files.prefixes += "079,{carrier}\n"
+  for index in 0..routes.max_per_carrier {
+    name = widest(57) + index.to_radix(2, 7).replace("0", "\u{2}").replace("1", "\u{3}")
+    files.routes += "{name},{carrier},1000000000000,gsm7\n"
+    files.labels += "{name},{carrier},DUKA\n"
+  }
+
+  lookup = Lookup { id: widest(max_id_size), number: "0799000000", length: 39_015 }
+  largest =
+    reply(directory.parse(files), json.encode(lookup), Clock.now()) else panic("that's a request")
+  expect largest.count(`"total":255000000000000}`) == routes.max_per_carrier
+  expect largest.size <= max_datagram_size
+
+  files.routes += "extra,{carrier},1,gsm7\n"
+  expect directory.parse(files) fails _
 }

@@ -1,4 +1,5 @@
 // The data that the tests share.
+import json { Json }
 import ./directory { Files }
 
 pub const prefixes = """
@@ -16,4 +17,30 @@ pub const transfers = """
 
   """
 
-pub fn files() -> Files { Files { prefixes, transfers } }
+pub const routes = """
+  route,carrier,price,alphabets
+  direct,safaricom,80,gsm7 ucs2
+  budget,safaricom,45,gsm7
+  direct,airtel,60,gsm7 ucs2
+
+  """
+
+pub const labels = """
+  route,carrier,label
+  direct,safaricom,DUKA
+  budget,safaricom,DUKA
+  direct,airtel,DUKA
+
+  """
+
+pub fn files() -> Files { Files { prefixes, transfers, routes, labels } }
+
+pub data Lookup {
+  id: Text = "a",
+  number: Text = "0712345678",
+  label: Text = "DUKA",
+  length: Int = 161,
+  alphabet: Text = "gsm7",
+}
+
+pub Lookup is Json
