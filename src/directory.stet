@@ -36,12 +36,17 @@ table RowProblem       | message: Str {
   unknown_route        | "routes.csv has no such route to this carrier"
 }
 
+pub fn file_paths(folder: Path) -> [Path; 4] {
+  ["{folder}/prefixes.csv", "{folder}/transfers.csv", "{folder}/routes.csv", "{folder}/labels.csv"]
+}
+
 pub fn read_files(folder: Path) -> Files {
+  [prefixes_path, transfers_path, routes_path, labels_path] = file_paths(folder)
   Files {
-    prefixes: io.read_text("{folder}/prefixes.csv"),
-    transfers: io.read_text("{folder}/transfers.csv"),
-    routes: io.read_text("{folder}/routes.csv"),
-    labels: io.read_text("{folder}/labels.csv"),
+    prefixes: io.read_text(prefixes_path),
+    transfers: io.read_text(transfers_path),
+    routes: io.read_text(routes_path),
+    labels: io.read_text(labels_path),
   }
 }
 

@@ -6,7 +6,7 @@ import io
 import net
 import serving
 import tasks
-import ./directory { Directory }
+import ./live { Live }
 import ./protocol
 
 data Options is cli.Cli {
@@ -25,31 +25,36 @@ fn next_datagram(socket: net.Socket) -> tasks.Next<Datagram> {
   }
 }
 
-fn answer(socket: net.Socket, loaded: Directory, datagram: Datagram) {
-  reply = protocol.reply(loaded, datagram.bytes, Clock.now()) else return
+fn answer(socket: net.Socket, datagram: Datagram) {
+  reply = protocol.reply(Live.get().value, datagram.bytes, Clock.now()) else return
 
   // A lookup changes nothing, so a sender whose reply is lost just asks again.
   _ = Udp.reply(socket, datagram.sender, reply)
 }
 
 // Returns true if it was canceled, and false if the socket failed.
-fn serve(socket: net.Socket, loaded: Directory) -> Bool {
+fn serve(socket: net.Socket) -> Bool {
   tasks.workers<Datagram>(
     limits: tasks.request_limits,
     () => next_datagram(socket),
-    datagram => answer(socket, loaded, datagram),
+    datagram => answer(socket, datagram),
   )
   tasks.is_canceled()
+}
+
+fn reload_until_stopped(folder: Path) {
+  _ = tasks.cancel_when(() => Signal.wait_for_term(), () => live.keep_fresh(folder))
 }
 
 // The exit code is 2 for a bad option or bad data, and 1 for any other failure.
 fn main() -> u8 {
   options = cli.read<Options>("route-lookup")
-  loaded = directory.parse(directory.read_files(options.data.path()))
-  _serving = serving.begin()
-  socket = net.listen_udp(options.listen.host, options.listen.port)
-  Console.line("listening on {options.listen}")
-  was_told_to_stop =
-    tasks.cancel_when(() => serve(socket, loaded), () => { _ = Signal.wait_for_term() })
-  if was_told_to_stop { 0 } else { io.report(1, "the socket failed") }
+  folder = options.data.path()
+  with Live = live.load(folder) {
+    _serving = serving.begin()
+    socket = net.listen_udp(options.listen.host, options.listen.port)
+    Console.line("listening on {options.listen}")
+    was_told_to_stop = tasks.cancel_when(() => serve(socket), () => reload_until_stopped(folder))
+    if was_told_to_stop { 0 } else { io.report(1, "the socket failed") }
+  }
 }

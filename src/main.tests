@@ -1,7 +1,8 @@
 // These tests run the real main on a simulated network, disk and clock.
 import json
 import server/scenarios {
-  checkpoint, run_command, send_sigterm, start, udp_connect_to, wait, write_bytes, write_file,
+  checkpoint, reload_config, remove_file, run_command, send_sigterm, start, udp_connect_to, wait,
+  write_bytes, write_file,
 }
 import ./samples { Lookup }
 
@@ -79,6 +80,60 @@ test "the server doesn't start on bad data, and says where it's bad" {
     expect result.exit_code == 2 and result.stdout == ""
     expect result.stderr.contains("prefixes.csv: line 5: the prefix is already listed")
     expect run_command("--listen 127.0.0.1:8090 --data missing").exit_code == 1
+  })
+}
+
+fn doubled_prices() -> Text { samples.routes.replace("80", "160").replace("45", "90") }
+
+test "an edit is picked up with no signal" {
+  with_server(() => {
+    wait(1m)
+    write_file("data/transfers.csv", samples.transfers + "0712345678,airtel,2020-01-01T00:00:00Z")
+    wait(11s)
+    expect look_up("0712345678").contains(`"carrier":"airtel"`)
+  })
+}
+
+test "after a bad edit, all of the last good data stays in use until it's mended" {
+  with_server(() => {
+    before = look_up("0712345678")
+    since = checkpoint()
+    reload_config([
+      ("data/routes.csv", doubled_prices()),
+      ("data/labels.csv", samples.labels + "hub,airtel,DUKA"),
+    ])
+    wait(1s)
+    expect since.was_logged("labels.csv: line 5")
+    expect look_up("0712345678") == before
+
+    remove_file("data/labels.csv")
+    wait(1m)
+    expect look_up("0712345678") == before
+
+    reload_config([("data/labels.csv", samples.labels)])
+    wait(1s)
+    expect look_up("0712345678").contains(`"price":160`)
+  })
+}
+
+test "senders that ask during a reload each get their own answer, from the old data or the new" {
+  with_server(() => {
+    (replies, _) = simulate(
+      only: [],
+      () => tasks.all(
+        () => tasks.map_index(
+          3,
+          i => send(json.encode(Lookup { id: "{i}" }), client: "sender-{i}"),
+        ),
+        () => reload_config([("data/routes.csv", doubled_prices())]),
+      ),
+    )
+    for i, text in replies {
+      reply = json.parse(text)
+      prices = reply.at("routes").items().map(offer => offer.at("price").int())
+      expect reply.at("reply_to").text() == "{i}"
+      expect prices == [45, 80] or prices == [90, 160]
+    }
   })
 }
 
