@@ -53,7 +53,8 @@ fn main() -> u8 {
   with Live = live.load(folder) {
     _serving = serving.begin()
     socket = net.listen_udp(options.listen.host, options.listen.port)
-    Console.line("listening on {options.listen}")
+    port = LocalPort.of_socket(socket) else panic("an open UDP socket has a port")
+    Console.line("listening on {options.listen.line_with_port(port)}")
     was_told_to_stop = tasks.cancel_when(() => serve(socket), () => reload_until_stopped(folder))
     if was_told_to_stop { 0 } else { io.report(1, "the socket failed") }
   }

@@ -137,6 +137,15 @@ test "senders that ask during a reload each get their own answer, from the old d
   })
 }
 
+test "on port 0, the server says which port it was given" {
+  with_server(autostart: false, () => {
+    since = checkpoint()
+    start(["--listen", "127.0.0.1:0", "--data", "data"])
+    port = since.output().trim().trim_prefix("listening on 127.0.0.1:").to_int()
+    expect port is some(number) and number > 0
+  })
+}
+
 test "SIGTERM stops the server at once" {
   with_server(() => {
     since = checkpoint()
