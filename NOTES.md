@@ -13,3 +13,12 @@
 4. Every route that can carry my message is offered, cheapest first.
 5. I'm billed for the fewest parts that hold my message, at exactly the route's price for each.
 6. A bad datagram or a bad edit to the data never stops the lookups, and an answer never mixes two loads of the data.
+
+## Other rules
+- Routes with the same price are in the byte order of their names.
+- An empty message is billed as one part.
+- Landlines, short codes and other countries' numbers are refused as `bad_number`.
+- No-break spaces, typeset dashes and left-to-right marks in a pasted number are ignored.
+- If a request has several faults, the refusal names the first in README.md's order.
+- Rows may be in any order. A repeated transfer or label is harmless, but a repeated prefix, or a route that's listed twice for a carrier, is refused.
+- A prefix may lack its leading zero. Extra columns, and spaces around a cell, are ignored.

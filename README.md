@@ -1,3 +1,73 @@
 # Text message route lookup
 
-A UDP server that normalizes Kenyan mobile numbers. SPEC.md says what it will do when it's finished.
+A UDP server for a Kenyan messaging gateway. Give it a number as it was typed, a sender label, and a message's length and alphabet. It replies with the number's current carrier, the billable parts, and the routes that can carry the message, cheapest first.
+
+    stet build
+    tmp/main --listen 127.0.0.1:9000 --data example
+
+Then, in bash:
+
+    exec 3<>/dev/udp/127.0.0.1/9000
+    echo '{"id":"1","number":"0712 345 678","label":"DUKA","length":161,"alphabet":"gsm7"}' >&3
+    dd bs=65536 count=1 status=none <&3
+
+That number has a Safaricom prefix, but in the made-up data in example/ it has moved to Airtel:
+
+    {"reply_to":"1","number":"+254712345678","carrier":"airtel","parts":2,"routes":[{"route":"budget","price":35,"total":70},{"route":"direct","price":60,"total":120}]}
+
+**Listen only on a private network.** There's no sign-in, and a reply can be much larger than its request, so a forged sender's address could be used to flood someone.
+
+## The protocol
+A request is one datagram that holds a JSON object. It needs all five fields, and any others are ignored.
+
+| Field | Value |
+|-|-|
+| `id` | A string of up to 256 bytes, which comes back as `reply_to` |
+| `number` | A string with a Kenyan mobile number: nine digits that begin with 7 or 1, alone or after `0`, `254`, `+254`, `00254` or `000254`. `+254 (0)` works too. Spaces, dashes, dots and parentheses are ignored |
+| `label` | The sender label, spelled exactly as it was registered |
+| `alphabet` | `gsm7` or `ucs2` |
+| `length` | Septets for `gsm7`, where `€` and the other extension characters count twice. 16-bit units for `ucs2`, where most emoji do |
+
+One part holds 160 septets or 70 units. In a longer message, each holds 153 or 67. A route's `price` is per part, and its `total` is for the message. If no route can carry the message, `routes` is empty.
+
+A refusal looks like `{"reply_to":"1","error":"bad_number"}`.
+
+| Error | Meaning |
+|-|-|
+| `bad_number`, `bad_label`, `bad_length`, `bad_alphabet` | That field is missing or invalid |
+| `too_long` | The message needs more than the 255 parts that SMS allows |
+| `unknown_number` | The number has no prefix, and no transfer that's in effect |
+
+A datagram that isn't a JSON object with a valid `id` gets no reply. A lookup changes nothing, so if a reply is lost, ask again.
+
+## The data
+The `--data` folder has four CSV files. Each needs its header, even if it has no rows.
+
+| File | Columns | Each row |
+|-|-|-|
+| prefixes.csv | `prefix,carrier` | Gives a local prefix, such as `071`, to a carrier. The longest match wins. Every carrier has to appear here |
+| transfers.csv | `number,carrier,effective` | Moves one number, in any spelling, from an RFC 3339 time such as `2025-03-01T00:00:00+03:00`. The server's clock says when that has come |
+| routes.csv | `route,carrier,price,alphabets` | Gives a route's terms for one carrier. The price is whole units per part, from 0 to 10^12, and the alphabets are `gsm7`, `ucs2` or `gsm7 ucs2` |
+| labels.csv | `route,carrier,label` | Registers a label on a route, for one carrier |
+
+So that a reply fits in a datagram, a carrier can have 128 routes, and the name of a route or a carrier can have 64 bytes.
+
+The server reloads the files on SIGHUP, or within about ten seconds of an edit, and keeps answering meanwhile. If any row is bad, it logs the file and the line, and keeps all of the last good data. Replace a file by renaming a new one over it, so that it's never read half written. To change several at once, make `--data` a symbolic link and swap that.
+
+The exit code is 0 after SIGTERM, 2 for a bad option or bad data at startup, and 1 for any other failure.
+
+With a million transfers, it started in 0.6 s and answered about 70,000 lookups a second on loopback. It held about 310 MB, and 460 MB during a reload.
+
+## What's proved
+- Once separators are removed, the local and international spellings of every mobile number give that number. Anything that's accepted is a listed lead-in and then exactly the number's digits. The lists of separators and lead-ins, the `+254 (0)` form and what counts as a mobile number are only tested.
+- A number's carrier is that of its latest transfer in effect, from that very instant. If it has none, the longest prefix decides. Adding a transfer moves no other number.
+- A message is billed as the fewest parts that hold its length, and is too long only if 255 don't.
+- The routes that are offered for a carrier are just those that have the message's label and alphabet. They're in price order, and each total is exactly the route's price times the parts.
+
+## What's only tested
+- Reading the CSV files, and recording their prefixes, routes and labels.
+- Reading a request, passing its values to the proved rules, and writing the reply. Generated lookups compare that whole path with a plain model.
+- That the largest reply fits in a datagram, and that noise doesn't stop the server.
+- Reloading and shutting down, in simulation and in the built server with a million transfers.
+
+The limits on prices and names are checked as the data is loaded.
