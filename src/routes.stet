@@ -62,13 +62,16 @@ pub fn Routes.offers(self, carrier: Carrier, message: Message) -> List<Offer> {
 
   claim every offer in result { offer.total == offer.price * message.parts }
 
-  // **Every able route, cheapest first.**
+  // **Every able route once, cheapest first.**
   claim every route in listed {
     if route.labels.has(message.label) and route.alphabets.has(message.alphabet) {
       any offer in result { offer.route == route.name and offer.price == route.price }
     }
   }
 
+  claim result.size == listed.count(
+    route => route.labels.has(message.label) and route.alphabets.has(message.alphabet)
+  )
   claim every i in 1..result.size { result[i - 1].price <= result[i].price }
 
   // A sender who takes the first offer couldn't have paid less.
