@@ -19,6 +19,6 @@
 - An empty message is billed as one part.
 - Landlines, short codes and other countries' numbers are refused as `bad_number`.
 - No-break spaces, typeset dashes and left-to-right marks in a pasted number are ignored.
-- If a request has several faults, the refusal names the first in README.md's order.
+- If a request has several faults, the refusal names the first in README.md's table of errors.
 - Rows may be in any order. A repeated transfer or label is harmless, but a repeated prefix, or a route that's listed twice for a carrier, is refused.
 - A prefix may lack its leading zero. Extra columns, and spaces around a cell, are ignored.
