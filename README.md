@@ -52,7 +52,7 @@ The `--data` folder has four CSV files. Each needs its header, even if it has no
 
 So that a reply fits in a datagram, a carrier can have 128 routes, and the name of a route or a carrier can have 64 bytes.
 
-The server reloads the files on SIGHUP, or within about ten seconds of an edit, and keeps answering meanwhile. If any row is bad, it logs the file and the line, and keeps all of the last good data. Replace a file by renaming a new one over it, so that it's never read half written. To change several at once, make `--data` a symbolic link and swap that.
+The server reloads the files on SIGHUP, or within about ten seconds of an edit, and keeps answering while it parses them. Lookups do wait while the files are read or checked, so keep them on a local disk. If any row is bad, it logs the file and the line, and keeps all of the last good data. Replace a file by renaming a new one over it, so that it's never read half written. To change several at once, make `--data` a symbolic link and swap that.
 
 The exit code is 0 after SIGTERM, 2 for a bad option or bad data at startup, and 1 for any other failure.
 

@@ -1,0 +1,140 @@
+// An answer never mixes two loads. These tests run the real main with `--data` as a link, as
+// README.md advises, and swap it between two folders whose transfers, routes and labels all differ.
+import file_details
+import io
+import json
+import system
+import tasks
+import server/scenarios { set_disk_fault, start_command, udp_connect_to, wait, write_bytes }
+import ./main
+import ./samples { Lookup }
+
+with scenarios
+
+const old_reply = `{"reply_to":"a","number":"+254712345678","carrier":"airtel","parts":2,`
+  + `"routes":[{"route":"direct","price":10,"total":20}]}`
+
+const new_reply = `{"reply_to":"a","number":"+254712345678","carrier":"telkom","parts":2,`
+  + `"routes":[{"route":"budget","price":25,"total":50}]}`
+
+fn routes_at(price: Int) -> Text {
+  """
+    route,carrier,price,alphabets
+    direct,airtel,{price},gsm7
+    budget,airtel,{price + 1},gsm7
+    direct,telkom,{price + 2},gsm7
+    budget,telkom,{price + 5},gsm7
+    """
+}
+
+fn with_two_folders(scenario: fn()) {
+  scenarios.run(
+    main.main,
+    autostart: false,
+    files: [
+      ("old/prefixes.csv", samples.prefixes),
+      ("old/transfers.csv", "number,carrier,effective\n0712345678,airtel,2020-01-01T00:00:00Z"),
+      ("old/routes.csv", routes_at(10)),
+      ("old/labels.csv", "route,carrier,label\ndirect,airtel,DUKA\ndirect,telkom,DUKA"),
+      ("new/prefixes.csv", samples.prefixes),
+      ("new/transfers.csv", "number,carrier,effective\n0712345678,telkom,2020-01-01T00:00:00Z"),
+      ("new/routes.csv", routes_at(20)),
+      ("new/labels.csv", "route,carrier,label\nbudget,airtel,DUKA\nbudget,telkom,DUKA"),
+    ],
+    () => {
+      point_link_at("old")
+      scenario()
+    },
+  )
+}
+
+fn point_link_at(folder: Str) {
+  file_details.make_symlink(system.any_path(folder), "next")
+  io.rename("next", "current")
+}
+
+const arguments = "--listen 127.0.0.1:8090 --data current"
+
+// A lookup waits while a file is read, and a simulation can make that slow.
+fn look_up(client: Str = "sender") -> Text {
+  udp_connect_to(client, 8090)
+  write_bytes(client, json.encode(Lookup {}), 30s).bytes().utf8_lossy()
+}
+
+test "a swapped link is picked up with no signal" {
+  with_two_folders(() => {
+    _ = start_command(arguments)
+    wait(1m)
+    expect look_up() == old_reply
+    point_link_at("new")
+    wait(11s)
+    expect look_up() == new_reply
+  })
+}
+
+// Holds up a load at one file and then at another, and swaps the link while it waits. That reaches
+// both the checks of the files and the reads that follow them.
+fn swap_during_load(begin_load: fn()) {
+  set_disk_fault(:stalled("old/{each("prefixes", "labels")}.csv"))
+  begin_load()
+  wait(1s)
+  set_disk_fault(:stalled("old/{each("transfers", "routes")}.csv"), optional: true)
+  wait(1s)
+  point_link_at("new")
+  set_disk_fault(:ok)
+  for _ in 0..12 {
+    wait(1s)
+    expect [old_reply, new_reply].has(look_up())
+  }
+
+  expect look_up() == new_reply
+}
+
+test "a swap while the server starts doesn't mix the folders" {
+  with_two_folders(() => swap_during_load(() => { _ = start_command(arguments) }))
+}
+
+test "a swap in the middle of a reload doesn't mix the folders" {
+  with_two_folders(() => {
+    server = start_command(arguments)
+    wait(1m)
+    swap_during_load(() => server.signal(:hup))
+  })
+}
+
+test "the server doesn't start if the link is swapped each time that it reads the files" {
+  with_two_folders(() => {
+    set_disk_fault(:stalled("old/transfers.csv"))
+    server = start_command(arguments)
+    for folder in ["new", "old", "new", "old", "new"] {
+      wait(1s)
+      point_link_at(folder)
+      set_disk_fault(:stalled("{folder}/transfers.csv"), optional: true)
+    }
+
+    expect server.wait_for_exit(1s) == 1 and server.stdout() == ""
+    expect server.stderr().contains("the data files keep changing")
+  })
+}
+
+test "senders that ask during a swap each get a whole answer from one folder" {
+  with_two_folders(() => {
+    server = start_command(arguments)
+    wait(1s)
+    (replies, _) = simulate(
+      only: [],
+      () => tasks.all(
+        () => tasks.map_index(3, i => look_up(client: "sender-{i}")),
+        () => {
+          point_link_at("new")
+          server.signal(:hup)
+        },
+      ),
+    )
+    expect replies.all(reply => reply == old_reply or reply == new_reply)
+
+    // The simulation may have held up the reload, which README.md gives ten seconds.
+    wait(10s)
+    expect look_up() == new_reply
+  })
+}
