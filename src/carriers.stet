@@ -11,17 +11,41 @@ pub type Carriers {
   prefixes: Map<Text, Carrier> = Map(),
   transfers: Map<Text, List<Transfer>> = Map(),  // by number, and in no particular order
 }
+  // A number never goes to two carriers at once, so the order of its transfers can't matter.
+  claim every _, history in @transfers {
+    every a in history {
+      every b in history { a.effective != b.effective or a.carrier == b.carrier }
+    }
+  }
 
-pub fn Carriers.new() -> Carriers { Carriers {} }
+pub fn Carriers.new() -> Carriers {
+  claim every digits: Text {
+    result.allocation(digits) is none and result.history(digits).is_empty()
+  }
+
+  Carriers {}
+}
+
+pub spec fn Carriers.allocation(self, prefix: Str) -> Carrier? { @prefixes.get(prefix) }
 
 // Returns false, and changes nothing, if the prefix already has a carrier.
 pub fn Carriers.add_prefix(edit self, prefix: Prefix, carrier: Carrier) -> Bool {
+  spec before = (old self).allocation(prefix)
+
+  claim result == (before is none)
+  claim @allocation(prefix) == (before else carrier)
+  claim every other: Text {
+    other == prefix or @allocation(other) == (old self).allocation(other)
+  }
+
+  claim identical(@transfers, old @transfers)
+
   if @prefixes.has(prefix) { return false }
   @prefixes[prefix] = carrier
   true
 }
 
-spec fn Carriers.history(self, number: Str) -> [Transfer] { @transfers.get(number) else [] }
+pub spec fn Carriers.history(self, number: Str) -> [Transfer] { @transfers.get(number) else [] }
 
 // Returns false, and changes nothing, if the number goes to another carrier at the same instant.
 pub fn Carriers.add_transfer(edit self, number: Number, transfer: Transfer) -> Bool {
@@ -60,6 +84,14 @@ pub fn Carriers.carrier_at(self, number: Number, now: Moment) -> Carrier? {
       result == latest.carrier
         and latest.effective <= now
         and not history.any(other => latest.effective < other.effective <= now)
+    }
+  }
+
+  // Whichever of the latest transfers is picked, the answer is the same.
+  claim every latest in history {
+    if latest.effective <= now
+        and not history.any(other => latest.effective < other.effective <= now) {
+      result == latest.carrier
     }
   }
 

@@ -24,12 +24,33 @@ pub data Offer { route: RouteName, price: Price, total: Int }
 pub Offer is Json
 
 pub type Routes { by_carrier: Map<Text, List<Route>> = Map() }
+  // A carrier has each route once, so a route has one price there, and one set of labels.
+  claim every _, routes in @by_carrier { routes.all_distinct(route => route.name) }
+  claim every _, routes in @by_carrier { routes.size <= max_per_carrier }
+
+pub spec fn Routes.listed(self, carrier: Str) -> [Route] { @by_carrier.get(carrier) else [] }
 
 pub type AddResult = added | repeated | too_many
 
-pub fn Routes.new() -> Routes { Routes {} }
+pub fn Routes.new() -> Routes {
+  claim every carrier: Text { result.listed(carrier).is_empty() }
+
+  Routes {}
+}
 
 pub fn Routes.add(edit self, carrier: Carrier, take route: Route) -> AddResult {
+  spec before = (old self).listed(carrier)
+  spec is_repeated = before.any(other => other.name == (old route).name)
+
+  claim (result is :repeated) == is_repeated
+  claim (result is :added) == (not is_repeated and before.size < max_per_carrier)
+
+  // The route is recorded as it was given, and for this carrier alone.
+  claim identical(@listed(carrier), if result is :added { before + [old route] } else { before })
+  claim every other: Text {
+    other == carrier or identical(@listed(other), (old self).listed(other))
+  }
+
   edit routes = @by_carrier.get_or_insert(carrier, [])
   if routes.any(other => other.name == route.name) { return :repeated }
   if routes.size >= max_per_carrier { return :too_many }
@@ -39,6 +60,22 @@ pub fn Routes.add(edit self, carrier: Carrier, take route: Route) -> AddResult {
 
 // Returns false if no route of that name goes to the carrier.
 pub fn Routes.register(edit self, carrier: Carrier, name: RouteName, label: Label) -> Bool {
+  spec before = (old self).listed(carrier)
+
+  claim result == before.any(route => route.name == name)
+
+  // **Labels.** The label lands on just this route to this carrier, and nothing else changes.
+  claim @listed(carrier).size == before.size
+  claim every i, route in @listed(carrier) {
+    identical(route, Route { ..before[i], labels: route.labels }) and every text: Text {
+      route.labels.has(text) == (before[i].labels.has(text) or route.name == name and text == label)
+    }
+  }
+
+  claim every other: Text {
+    other == carrier or identical(@listed(other), (old self).listed(other))
+  }
+
   edit routes = @by_carrier.get(carrier) else return false
   edit route = routes.first_where(each => each.name == name) else return false
   route.labels.add(label)
@@ -47,7 +84,7 @@ pub fn Routes.register(edit self, carrier: Carrier, name: RouteName, label: Labe
 
 // Routes with the same price are in order of name, so the order of the rows never matters.
 pub fn Routes.offers(self, carrier: Carrier, message: Message) -> List<Offer> {
-  spec listed = @by_carrier.get(carrier) else []
+  spec listed = @listed(carrier)
 
   // **Only able routes.** Each offer is for a route to this carrier that has the message's label
   // and alphabet, at exactly that route's price for each part.
@@ -74,13 +111,19 @@ pub fn Routes.offers(self, carrier: Carrier, message: Message) -> List<Offer> {
   )
   claim every i in 1..result.size { result[i - 1].price <= result[i].price }
 
+  // No route is offered twice, and a tie goes by name.
+  claim result.all_distinct(offer => offer.route)
+  claim every i in 1..result.size {
+    if result[i - 1].price == result[i].price { result[i - 1].route < result[i].route }
+  }
+
   // A sender who takes the first offer couldn't have paid less.
   claim every offer in result { result[0].total <= offer.total }
 
   routes = @by_carrier.get(carrier) else return []
-  routes
-    .filter_map(route => route.offer(message))
-    .sorted_by(offer => (offer.price, offer.route[..]))
+  able = routes.filter_map(route => route.offer(message))
+  prove able.all_distinct(offer => offer.route)
+  able.sorted_by(offer => (offer.price, offer.route[..]))
 }
 
 // Returns none if the route can't carry the message.
