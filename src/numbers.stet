@@ -15,7 +15,14 @@ pub type Number = Text where is_mobile(it)
 // The start of a number's nine digits.
 pub type Prefix = Text where is_prefix(it)
 
-pub fn is_mobile(digits: [u8]) -> Bool { digits.size == digit_count and is_prefix(digits) }
+pub fn is_mobile(digits: [u8]) -> Bool {
+  claim result
+    == (digits.size == 9
+      and (digits[0] == '7' or digits[0] == '1')
+      and every digit in digits { '0' <= digit <= '9' })
+
+  digits.size == digit_count and is_prefix(digits)
+}
 
 pub fn is_prefix(digits: [u8]) -> Bool {
   1 <= digits.size <= digit_count
@@ -24,18 +31,64 @@ pub fn is_prefix(digits: [u8]) -> Bool {
 }
 
 // Returns none unless this is a spelling of a Kenyan mobile number.
-pub fn normalize(typed: Str) -> Number? { from_dialed(without_separators(typed)) }
+pub fn normalize(typed: Str) -> Number? {
+  // **Spellings.** Each spelling of a number is accepted as that number, and nothing else is.
+  claim every number: Number { (result == number) == is_spelling(typed, number) }
 
-pub fn international(number: Number) -> Text { "+254{number}" }
+  from_dialed(without_separators(typed))
+}
 
-// **Spellings.** The local and international spellings of every number are accepted, as that
-// number.
+pub spec fn is_spelling(typed: Str, number: [u8]) -> Bool {
+  dials(without_separators(typed), number)
+}
+
+// Written from README.md, as a check on `lead_ins`.
+spec fn dials(dialed: [u8], number: [u8]) -> Bool {
+  dialed == number
+    or dialed == "0" + number
+    or dials_kenya(dialed, number)
+    or dials_kenya(dialed, "0" + number)
+}
+
+spec fn dials_kenya(dialed: [u8], rest: [u8]) -> Bool {
+  dialed == "254" + rest
+    or dialed == "+254" + rest
+    or dialed == "00254" + rest
+    or dialed == "000254" + rest
+}
+
+pub fn international(number: Number) -> Text {
+  claim result == "+254" + number
+
+  "+254{number}"
+}
+
+// The local and international spellings of every number are accepted, as that number.
 pub proof fn spellings_agree(typed: Str, number: Number) {
   spec dialed = without_separators(typed)
 
   claim if dialed == number or dialed == "0" + number { normalize(typed) == number }
   claim if dialed == "+254" + number or dialed == "254" + number { normalize(typed) == number }
   claim if dialed == "00254" + number or dialed == "000254" + number { normalize(typed) == number }
+}
+
+// A message for another country never goes to the Kenyan who has the same last nine digits.
+pub proof fn other_countries_are_refused(typed: Str) {
+  spec dialed = without_separators(typed)
+
+  claim if dialed.starts_with("+") and not dialed.starts_with("+254") { normalize(typed) is none }
+  claim if dialed.starts_with("00")
+      and not (dialed.starts_with("00254") or dialed.starts_with("000254")) {
+    normalize(typed) is none
+  }
+}
+
+// With digits left out or added, a number is refused, and isn't trimmed or padded into another.
+pub proof fn wrong_lengths_are_refused(typed: Str, digits: Text) {
+  require digits.starts_with("7") or digits.starts_with("1")
+  require digits.size != 9
+
+  claim if is_spelling(typed, digits) { normalize(typed) is none }
 }
 
 fn from_dialed(dialed: Str) -> Number? {
@@ -68,4 +121,14 @@ table is_separator(character: Char) -> Bool {
   '\u{a0}' or '\u{202f}' or '\u{2010}'..='\u{2014}' => true
   '\u{200e}' or '\u{202a}' or '\u{202c}' or '\u{202d}' => true
   else                                    => false
+}
+
+// No script's digits or letters are ignored, and nor is a plus, or a comma between two numbers.
+// U+2000 to U+206F is Unicode's block of general punctuation.
+claim every character: Char {
+  if character <= '\u{7f}' {
+    is_separator(character) == (character is ' ' | '\t' | '-' | '.' | '(' | ')')
+  } else if is_separator(character) {
+    character is '\u{a0}' | '\u{2000}'..='\u{206f}'
+  }
 }

@@ -41,6 +41,26 @@ test "anything else is refused" {
   expect normalize(typed) is none
 }
 
+test "no other country's code is accepted" {
+  lead_in = each("", "+", "00", "000")
+  for code in 1..=999 {
+    if normalize("{lead_in}{code}712345678") is not none { expect code == 254 }
+  }
+}
+
+// A right-to-left mark isn't among them, since it can show digits in another order.
+test "just these characters are ignored outside ASCII" {
+  var ignored = List<Char>()
+  for code in 0x80..=0x10_ffff {
+    if Char.of(u32(code)) is some(character) and is_separator(character) { ignored.push(character) }
+  }
+
+  no_break_spaces = "\u{a0}\u{202f}"
+  dashes = "\u{2010}\u{2011}\u{2012}\u{2013}\u{2014}"
+  left_to_right_marks = "\u{200e}\u{202a}\u{202c}\u{202d}"
+  expect ignored == (no_break_spaces + dashes + left_to_right_marks).char_list().sorted()
+}
+
 type Spelling { lead_in: u8, subscriber: u32, gaps: List<(u8, Bool)> }
 
 test "separators may go anywhere" (spelling: Spelling) {
