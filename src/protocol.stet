@@ -26,16 +26,63 @@ data Refused is Json { reply_to: Text, error: Refusal }
 
 // Returns none if the datagram isn't a request.
 pub fn reply(directory: Directory, datagram: [u8], now: Moment) -> Text? {
+  // Every request gets a reply, which is JSON for its answer or else for its refusal.
+  claim if json.parse(datagram) returns fields
+      and fields.at("id").as_text() is some(id)
+      and id.size <= 256 {
+    result is some(text) and is_reply_to(text, directory, id, fields.root(), now)
+  } else {
+    result is none
+  }
+
   fields = json.parse(datagram) catch _ { return none }
   id = try fields.at("id").as_text()
   if id.size > max_id_size { return none }
 
-  answer(directory, id, read_request(fields.root()), now) catch error {
+  json.encode(answer(directory, id, read_request(fields.root()), now)) catch error {
     json.encode(Refused { reply_to: id, error })
   }
 }
 
+spec fn is_reply_to(
+  text: Str,
+  directory: Directory,
+  id: Str,
+  fields: json.Node,
+  now: Moment,
+) -> Bool {
+  json.spells(text, answer(directory, id, read_request(fields), now)) catch error {
+    json.spells(text, Refused { reply_to: id, error })
+  }
+}
+
 fn read_request(fields: json.Node) -> Request fails Refusal {
+  spec sent_number = fields.at("number").as_text() else ""
+  spec sent_label = fields.at("label").as_text() else ""
+  spec sent_length = fields.at("length").as_int() else -1
+  spec sent_name = fields.at("alphabet").as_text() else ""
+  spec sent_alphabet = if sent_name == "gsm7" { Alphabet.gsm7 } else { Alphabet.ucs2 }
+
+  // **Refusals.** The first fault in README.md's table is named, and a request with none is read
+  // as it was sent.
+  claim if numbers.normalize(sent_number) is none {
+    fails :bad_number
+  } else if sent_label == "" {
+    fails :bad_label
+  } else if sent_length < 0 {
+    fails :bad_length
+  } else if sent_name != "gsm7" and sent_name != "ucs2" {
+    fails :bad_alphabet
+  } else if messages.billable_parts(sent_length, sent_alphabet) is none {
+    fails :too_long
+  } else {
+    succeeds
+      and result.number == numbers.normalize(sent_number)
+      and result.message.label == sent_label
+      and result.message.alphabet == sent_alphabet
+      and result.message.parts == messages.billable_parts(sent_length, sent_alphabet)
+  }
+
   typed = fields.at("number").as_text() else fail :bad_number
   number = numbers.normalize(typed) else fail :bad_number
   label_text = fields.at("label").as_text() else fail :bad_label
@@ -48,14 +95,48 @@ fn read_request(fields: json.Node) -> Request fails Refusal {
   Request { number, message: Message { label, alphabet, parts } }
 }
 
-fn answer(directory: Directory, id: Str, request: Request, now: Moment) -> Text fails Refusal {
+fn answer(directory: Directory, id: Str, request: Request, now: Moment) -> Answered fails Refusal {
+  spec current = directory.carriers.carrier_at(request.number, now)
+
+  // **Answers.** The routes are for the carrier that's named, and for the request's own message.
+  claim if current is some(named) {
+    succeeds
+      and result.reply_to == id
+      and result.number == "+254" + request.number
+      and result.carrier == named
+      and result.parts == request.message.parts
+      and result.routes == directory.routes.offers(named, request.message)
+  } else {
+    fails :unknown_number
+  }
+
   Request { number, message } = request
   carrier = directory.carriers.carrier_at(number, now) else fail :unknown_number
-  json.encode(Answered {
+  Answered {
     reply_to: id,
     number: numbers.international(number),
     carrier,
     parts: message.parts,
     routes: directory.routes.offers(carrier, message),
-  })
+  }
+}
+
+// Two requests that differ just in how the number is spelled get the same reply, byte for byte.
+pub proof fn spellings_get_one_reply(
+  directory: Directory,
+  first: [u8],
+  second: [u8],
+  number: Number,
+  now: Moment,
+) {
+  claim if json.parse(first) returns a
+      and json.parse(second) returns b
+      and numbers.is_spelling(a.root().at("number").as_text() else "", number)
+      and numbers.is_spelling(b.root().at("number").as_text() else "", number)
+      and a.at("id").as_text() == b.at("id").as_text()
+      and a.root().at("label").as_text() == b.root().at("label").as_text()
+      and a.root().at("length").as_int() == b.root().at("length").as_int()
+      and a.root().at("alphabet").as_text() == b.root().at("alphabet").as_text() {
+    reply(directory, first, now) == reply(directory, second, now)
+  }
 }
