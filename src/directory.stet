@@ -52,6 +52,9 @@ pub fn read_files(folder: Path) -> Files {
 
 // One bad row refuses all of the data, since skipping it could misroute messages.
 pub fn parse(files: Files) -> Directory fails settings.Invalid {
+  // A panic during a reload would end the server.
+  claim never panics
+
   var directory = Directory { carriers: Carriers(), routes: Routes() }
   each_row<PrefixRow>("prefixes.csv", files.prefixes, row => directory.add_prefix(row))
   each_row<TransferRow>("transfers.csv", files.transfers, row => directory.add_transfer(row))

@@ -1,6 +1,8 @@
 // route-lookup --listen HOST:PORT --data FOLDER
 //
 // A UDP server that finds the routes for a text message. README.md describes the protocol.
+must be proved
+
 import cli
 import io
 import net
@@ -8,6 +10,8 @@ import serving
 import tasks
 import ./live { Live }
 import ./protocol
+
+claim never uses Udp.reply except [answer]
 
 data Options is cli.Cli {
   listen: net.Address,  // where senders send their requests
@@ -26,6 +30,19 @@ fn next_datagram(socket: net.Socket) -> tasks.Next<Datagram> {
 }
 
 fn answer(socket: net.Socket, datagram: Datagram) {
+  // **One load.** A reply goes to its own sender, and all of it comes from one load of the data and
+  // one reading of the clock.
+  claim before Udp.reply(_, to, sent) {
+    to == datagram.sender
+      and any Live.get() returned loaded {
+        any Clock.now() returned now {
+          protocol.reply(loaded.value, datagram.bytes, now) is some(text) and sent == text
+        }
+      }
+  }
+
+  claim Udp.reply.calls.size == Int(protocol.reply returned some(_))
+
   reply = protocol.reply(Live.get().value, datagram.bytes, Clock.now()) else return
 
   // A lookup changes nothing, so a sender whose reply is lost just asks again.

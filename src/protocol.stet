@@ -26,6 +26,8 @@ data Refused is Json { reply_to: Text, error: Refusal }
 
 // Returns none if the datagram isn't a request.
 pub fn reply(directory: Directory, datagram: [u8], now: Moment) -> Text? {
+  claim never panics
+
   // Every request gets a reply, which is JSON for its answer or else for its refusal.
   claim if json.parse(datagram) returns fields
       and fields.at("id").as_text() is some(id)
