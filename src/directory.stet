@@ -90,6 +90,11 @@ fn invalid(file_name: Literal, reason: Str) -> settings.Invalid {
 }
 
 fn Directory.add_prefix(edit self, row: PrefixRow) fails RowProblem {
+  spec digits = row.prefix.strip_prefix("0") else row.prefix
+
+  claim succeeds == (numbers.is_prefix(digits) and (old self).carriers.allocation(digits) is none)
+  claim if succeeds { @carriers.allocation(digits) == row.carrier }
+
   // A spreadsheet may have dropped the leading zero.
   prefix = Prefix.of(row.prefix.trim_prefix("0")) else fail :bad_prefix
   if not @carriers.add_prefix(prefix, row.carrier) { fail :repeated_prefix }
@@ -102,6 +107,14 @@ fn Directory.check_carrier(self, carrier: Str) fails RowProblem {
 }
 
 fn Directory.add_transfer(edit self, row: TransferRow) fails RowProblem {
+  claim if succeeds {
+    numbers.normalize(row.number) is some(moved)
+      and time.parse(row.effective) is some(instant)
+      and @carriers.history(moved)
+        == (old self).carriers.history(moved)
+          + [Transfer { carrier: row.carrier, effective: instant }]
+  }
+
   @check_carrier(row.carrier)
   number = numbers.normalize(row.number) else fail :bad_number
   effective = time.parse(row.effective) else fail :bad_time
@@ -110,14 +123,20 @@ fn Directory.add_transfer(edit self, row: TransferRow) fails RowProblem {
 }
 
 fn Directory.add_route(edit self, row: RouteRow) fails RowProblem {
-  @check_carrier(row.carrier)
-  var alphabets = List<Alphabet>()
-  for name in row.alphabets.words() {
-    alphabets.push(Alphabet.from_name(name) else fail :bad_alphabets)
+  spec before = (old self).routes.listed(row.carrier)
+
+  // A route starts with no labels, and with just the alphabets that its row names.
+  claim if succeeds {
+    @routes.listed(row.carrier).size == before.size + 1
+      and @routes.listed(row.carrier).last() is some(added)
+      and added.name == row.route
+      and added.price == row.price
+      and added.labels.is_empty()
+      and added.alphabets == parse_alphabets(row.alphabets)
   }
 
-  if alphabets.is_empty() { fail :bad_alphabets }
-
+  @check_carrier(row.carrier)
+  alphabets = parse_alphabets(row.alphabets)
   match @routes.add(row.carrier, Route { name: row.route, price: row.price, alphabets }) {
     :added => {}
     :repeated => fail :repeated_route
@@ -125,6 +144,32 @@ fn Directory.add_route(edit self, row: RouteRow) fails RowProblem {
   }
 }
 
+fn parse_alphabets(cell: Str) -> List<Alphabet> fails RowProblem {
+  claim if succeeds {
+    result.size == cell.word_list().size
+      and every i, alphabet in result { alphabet.name == cell.word_list()[i] }
+  }
+
+  alphabets =
+    cell.words().list().map(name => Alphabet.from_name(name) else fail RowProblem.bad_alphabets)
+  if alphabets.is_empty() { fail :bad_alphabets }
+  alphabets
+}
+
 fn Directory.add_label(edit self, row: LabelRow) fails RowProblem {
+  claim succeeds == (old self).routes.listed(row.carrier).any(route => route.name == row.route)
+
+  // The only label that any route gains is the one that the row names.
+  claim every carrier: Text {
+    @routes.listed(carrier).size == (old self).routes.listed(carrier).size
+      and every i, route in @routes.listed(carrier) {
+        every label: Text {
+          route.labels.has(label)
+            == ((old self).routes.listed(carrier)[i].labels.has(label)
+              or carrier == row.carrier and route.name == row.route and label == row.label)
+        }
+      }
+  }
+
   if not @routes.register(row.carrier, row.route, row.label) { fail :unknown_route }
 }
