@@ -8,6 +8,18 @@ import ./samples { Lookup }
 table Customer | digits: Str {
   amina        | "710000001"
   baraka       | "730000001"
+  chebet       | "711000001"
+  daudi        | "110000001"
+}
+
+// These overlap, up to the whole of a number.
+table Prefix | digits: Str {
+  seven      | "7"
+  short      | "71"
+  long       | "710"
+  whole      | "710000001"
+  other      | "73"
+  one        | "1"
 }
 
 table Spelling  | lead_in: Str {
@@ -25,11 +37,13 @@ type Few = Int where 0 <= it <= 3
 
 data Transfer { customer: Customer, spelling: Spelling, to: Carrier, second: Few }
 data Route { route: RouteName, to: Carrier, price: Few, only: Alphabet?, labels: Set<Label> }
-data World { transfers: List<Transfer>, routes: List<Route> }
+data Allocation { prefix: Prefix, to: Carrier, has_zero: Bool }
+data World { prefixes: List<Allocation>, transfers: List<Transfer>, routes: List<Route> }
 
 // The server refuses rows that contradict each other, which directory.tests covers.
 fn World.without_conflicts(self) -> World {
   World {
+    prefixes: Map.of(@prefixes, row => (row.prefix, row)).values(),
     transfers: Map.of(@transfers, row => ((row.customer, row.second), row)).values(),
     routes: Map.of(@routes, row => ((row.route, row.to), row)).values(),
   }
@@ -37,10 +51,16 @@ fn World.without_conflicts(self) -> World {
 
 fn World.files(self) -> Files {
   var files = Files {
-    prefixes: samples.prefixes,
+    // Every carrier needs a prefix, and no customer has these.
+    prefixes: "prefix,carrier\n0798,safaricom\n0799,airtel\n",
     transfers: "number,carrier,effective\n",
     routes: "route,carrier,price,alphabets\n",
     labels: "route,carrier,label\n",
+  }
+
+  for row in @prefixes {
+    zero = if row.has_zero { "0" } else { "" }
+    files.prefixes += "{zero}{row.prefix.digits},{row.to.name}\n"
   }
 
   for row in @transfers {
@@ -59,9 +79,13 @@ fn World.files(self) -> Files {
   files
 }
 
-// Replays the transfers a second at a time.
-fn World.carrier(self, customer: Customer, now: Int) -> Carrier {
-  var carrier: Carrier = if customer is :amina { :safaricom } else { :airtel }
+// Applies the prefixes from the shortest up, and then replays the transfers a second at a time.
+fn World.carrier(self, customer: Customer, now: Int) -> Carrier? {
+  var carrier: Carrier? = none
+  for row in @prefixes.sorted_by(row => row.prefix.digits.size) {
+    if customer.digits.starts_with(row.prefix.digits) { carrier = row.to }
+  }
+
   for second in 0..=now {
     for row in @transfers {
       if row.customer == customer and row.second == second { carrier = row.to }
@@ -102,26 +126,62 @@ fn count_parts(length: Int, alphabet: Alphabet) -> Int {
 
 type Length = Int where 0 <= it <= 1000
 
-data Question { customer: Customer, label: Label, alphabet: Alphabet, length: Length, now: Few }
+data Question { label: Label, alphabet: Alphabet, length: Length, now: Few }
 
-test "every spelling gets the model's answer" (generated: World, question: Question) {
-  Question { customer, label, alphabet, length, now } = question
+// In the order of README.md's table of errors.
+type Fault = bad_number | bad_label | bad_length | bad_alphabet | too_long
+
+fn Question.datagram(self, customer: Customer, spelling: Spelling, faults: Set<Fault>) -> Text {
+  var lookup = Lookup {
+    number: "{spelling.lead_in}{customer.digits}",
+    label: @label.name,
+    length: @length,
+    alphabet: @alphabet.name,
+  }
+
+  if faults.has(:bad_number) { lookup.number += "0" }
+  if faults.has(:bad_label) { lookup.label = "" }
+  if faults.has(:too_long) { lookup.length += 40_000 }
+  if faults.has(:bad_length) { lookup.length = -1 - lookup.length }
+  if faults.has(:bad_alphabet) { lookup.alphabet = "latin1" }
+  json.encode(lookup)
+}
+
+fn refusal(error: Str) -> Text {
+  json.object().put("reply_to", "a").put("error", error).finish()
+}
+
+fn World.reply(self, customer: Customer, question: Question, faults: Set<Fault>) -> Text {
+  Question { label, alphabet, length, now } = question
+  if Fault.all.first_where(fault => faults.has(fault)) is some(fault) { return refusal(fault.name) }
+  carrier = @carrier(customer, now) else return refusal("unknown_number")
+  parts = count_parts(length, alphabet)
+  offers = @offers(carrier, label, alphabet, parts)
+    .map(((route, price, total)) => "\{\"route\":\"{route}\",\"price\":{price},\"total\":{total}}")
+  "\{\"reply_to\":\"a\",\"number\":\"+254{customer.digits}\",\"carrier\":\"{carrier.name}\","
+    + "\"parts\":{parts},\"routes\":[{offers.join(",")}]}"
+}
+
+fn expect_models_replies(generated: World, question: Question, faults: Set<Fault>) {
   world = generated.without_conflicts()
   loaded = directory.parse(world.files())
-  carrier = world.carrier(customer, now)
-  parts = count_parts(length, alphabet)
-
-  for spelling in Spelling.all {
-    number = "{spelling.lead_in}{customer.digits}"
-    request = json.encode(Lookup { number, label: label.name, length, alphabet: alphabet.name })
-    text = protocol.reply(loaded, request, Moment.from_seconds(now)) else panic("that's a request")
-    reply = json.parse(text)
-    offers = reply.at("routes")
-      .items()
-      .map(offer => (offer.at("route").text(), offer.at("price").int(), offer.at("total").int()))
-    expect reply.at("number").text() == "+254{customer.digits}"
-    expect reply.at("carrier").text() == carrier.name
-    expect reply.at("parts").int() == parts
-    expect offers == world.offers(carrier, label, alphabet, parts)
+  now = Moment.from_seconds(question.now)
+  for customer in Customer.all {
+    for spelling in Spelling.all {
+      expect protocol.reply(loaded, question.datagram(customer, spelling, faults), now)
+        == world.reply(customer, question, faults)
+    }
   }
+}
+
+test "every spelling gets the model's answer" (world: World, question: Question) {
+  expect_models_replies(world, question, Set())
+}
+
+test "every spelling gets the model's refusal" (
+  world: World,
+  question: Question,
+  faults: Set<Fault>,
+) {
+  expect_models_replies(world, question, faults)
 }

@@ -31,6 +31,27 @@ test "a refusal says which field is wrong" {
   expect reply_with(field, value) == "\{\"reply_to\":\"a\",\"error\":\"{error}\"}"
 }
 
+test "a request's faults are named one at a time, in the order of README.md's table" {
+  loaded = directory.parse(samples.files())
+  var lookup = Lookup { number: "0799", label: "", length: -1, alphabet: "latin1" }
+  expect error_for(loaded, lookup) == "bad_number"
+  lookup.number = "0799000000"
+  expect error_for(loaded, lookup) == "bad_label"
+  lookup.label = "DUKA"
+  expect error_for(loaded, lookup) == "bad_length"
+  lookup.length = 39_016
+  expect error_for(loaded, lookup) == "bad_alphabet"
+  lookup.alphabet = "gsm7"
+  expect error_for(loaded, lookup) == "too_long"
+  lookup.length = 39_015
+  expect error_for(loaded, lookup) == "unknown_number"
+}
+
+fn error_for(loaded: Directory, lookup: Lookup) -> Text {
+  text = reply(loaded, json.encode(lookup), Clock.now()) else panic("that's a request")
+  json.parse(text).at("error").text()
+}
+
 test "no field has a default" {
   field = each("number", "label", "length", "alphabet")
   expect reply_with(field, none) == "\{\"reply_to\":\"a\",\"error\":\"bad_{field}\"}"
