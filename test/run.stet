@@ -1,6 +1,7 @@
 // Tries the built server over real sockets, with a million transfers, the largest datagrams, and
-// senders that keep asking during a reload.
+// senders that keep asking during an edit and during a swap of the data's link.
 import exec
+import file_details
 import io
 import json { Json }
 import net
@@ -24,27 +25,38 @@ data Reply is Json { reply_to: Text, carrier: Text, routes: List<Offer> }
 
 fn nth_number(index: Int) -> Text { "07{index.zero_pad(8)}" }
 
-fn save_transfers(carrier: Str) {
+fn save_transfers(folder: Path, carrier: Str) {
   var transfers = "number,carrier,effective\n"
   for index in 0..transfer_count {
     transfers += "{nth_number(index)},{carrier},2020-01-01T00:00:00Z\n"
   }
 
-  io.save("data/transfers.csv", transfers)
+  io.save("{folder}/transfers.csv", transfers)
 }
 
-fn save_data() {
+// Transferred numbers have one route, at `price`.
+fn save_data(folder: Path, price: Int) {
   var routes = "route,carrier,price,alphabets\n", labels = "route,carrier,label\n"
   for index in 0..route_count {
     routes += "{index.zero_pad(64)},safaricom,{1000 - index},gsm7\n"
     labels += "{index.zero_pad(64)},safaricom,DUKA\n"
   }
 
-  io.make_folders("data")
-  io.save("data/prefixes.csv", "prefix,carrier\n07,safaricom\n073,airtel\n077,telkom\n")
-  io.save("data/routes.csv", routes)
-  io.save("data/labels.csv", labels)
-  save_transfers("airtel")
+  for carrier in ["airtel", "telkom"] {
+    routes += "direct,{carrier},{price},gsm7\n"
+    labels += "direct,{carrier},DUKA\n"
+  }
+
+  io.make_folders(folder)
+  io.save("{folder}/prefixes.csv", "prefix,carrier\n07,safaricom\n073,airtel\n077,telkom\n")
+  io.save("{folder}/routes.csv", routes)
+  io.save("{folder}/labels.csv", labels)
+  save_transfers(folder, "airtel")
+}
+
+fn point_link_at(folder: Path) {
+  file_details.make_symlink(folder, "next")
+  io.rename("next", "data")
 }
 
 fn connect(port: net.Port) -> net.Socket {
@@ -69,14 +81,18 @@ fn check_largest_datagrams(port: net.Port) {
   if totals.size != route_count or not totals.is_sorted() { panic("wrong routes") }
 }
 
-fn ask_until_reloaded(port: net.Port, sender: Int) {
+// What a transferred number gets from one load of the data.
+data Terms { carrier: Text, prices: List<Int> }
+
+fn ask_until_reloaded(port: net.Port, sender: Int, before: Terms, after: Terms) {
   socket = connect(port)
   deadline = Clock.monotonic() + 50s
   while Clock.monotonic() < deadline {
     index = Random.below(transfer_count)
     reply = ask(socket, Request { id: "{sender}-{index}", number: nth_number(index) })
-    if reply.carrier == "telkom" { return }
-    if reply.carrier != "airtel" { panic("a transfer was lost during the reload") }
+    terms = Terms { carrier: reply.carrier, prices: reply.routes.map(offer => offer.price) }
+    if terms == after { return }
+    if terms != before { panic("a reply is from neither the old data nor the new") }
   }
 
   panic("the new transfers were never used")
@@ -85,7 +101,9 @@ fn ask_until_reloaded(port: net.Port, sender: Int) {
 fn main() {
   program = Env.get("PROGRAM") else panic("PROGRAM isn't set")
   port = settings.port("PORT") else panic("PORT isn't set")
-  save_data()
+  save_data("first", 10)
+  save_data("second", 20)
+  point_link_at("first")
   command = exec.any_program(program, ["--listen", "127.0.0.1:{port}", "--data", "data"])
   :started(server) = exec.start(command, exec.Start { output: :pipe, error: :inherit })
     else panic("the server didn't start")
@@ -93,9 +111,17 @@ fn main() {
 
   check_largest_datagrams(port)
 
-  save_transfers("telkom")
+  original = Terms { carrier: "airtel", prices: [10] }
+  edited = Terms { carrier: "telkom", prices: [10] }
+  save_transfers("first", "telkom")
   if Exec.signal(server, :hup, false) is not :done { panic("couldn't send SIGHUP") }
-  _ = tasks.map_index(16, sender => ask_until_reloaded(port, sender))
+  _ = tasks.map_index(16, sender => ask_until_reloaded(port, sender, original, edited))
+
+  // This changes the carrier and the price together.
+  swapped = Terms { carrier: "airtel", prices: [20] }
+  point_link_at("second")
+  if Exec.signal(server, :hup, false) is not :done { panic("couldn't send SIGHUP") }
+  _ = tasks.map_index(16, sender => ask_until_reloaded(port, sender, edited, swapped))
 
   if exec.stop(server, :term, 10s) is not :exited(0) { panic("the server didn't stop cleanly") }
 }
