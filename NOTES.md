@@ -23,3 +23,4 @@
 - Rows may be in any order. A repeated transfer or label is harmless, but a repeated prefix, or a route that's listed twice for a carrier, is refused.
 - A prefix may lack its leading zero. Extra columns, and spaces around a cell, are ignored.
 - If the files change while they're read at startup, they're read again. After five such reads, the server gives up and exits with 1.
+- A SIGHUP or a SIGTERM during startup is acted on once the data has loaded.

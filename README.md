@@ -59,15 +59,35 @@ The exit code is 0 after SIGTERM, 2 for a bad option or bad data at startup, and
 With a million transfers, it started in 0.6 s and answered about 70,000 lookups a second on loopback. It held about 310 MB, and 460 MB during a reload.
 
 ## What's proved
-- Once separators are removed, the local and international spellings of every mobile number give that number. Anything that's accepted is a listed lead-in and then exactly the number's digits. The lists of separators and lead-ins, the `+254 (0)` form and what counts as a mobile number are only tested.
-- A number's carrier is that of its latest transfer in effect, from that very instant. If it has none, the longest prefix decides. Adding a transfer moves no other number.
+**Numbers**
+- Just the spellings in the table above are accepted, each as its own nine digits. A number that's dialed with another country's code is refused, and so is one with too few or too many digits after its leading 7 or 1. A wrong digit can still make someone else's number, since there's no check digit.
+- In ASCII, just spaces, tabs, dashes, dots and parentheses are ignored. Beyond it, nothing is ignored but the no-break space and some of Unicode's general punctuation, so never a digit or a letter.
+
+**Carriers, parts and routes**
+- A number's carrier is that of its latest transfer in effect, from that very instant. If it has none, the longest prefix decides. A number never goes to two carriers at one instant, and adding a transfer moves no other number.
 - A message is billed as the fewest parts that hold its length, and is too long only if 255 don't.
-- The routes that are offered for a carrier are just those that have the message's label and alphabet. They're in price order, and each total is exactly the route's price times the parts.
+- The routes that are offered for a carrier are just those that have the message's label and alphabet, each once. They're in order of price and then of name, and each total is exactly the route's price times the parts.
+
+**Requests and replies**
+- Each JSON object with a valid `id` gets one reply, which is sent to its sender. Nothing else gets one.
+- A refusal names the first fault in the table of errors, and a request with no fault is answered.
+- An answer's JSON has the request's id, number and parts, the number's current carrier, and that carrier's routes for the request's label, alphabet and parts.
+- Requests that differ just in how the number is spelled get the same reply, byte for byte, from the same data at the same time.
+- All of a reply is worked out from one load of the data, and one reading of the clock.
+
+**The data**
+- A row that's accepted is recorded with its own values. A label lands on just its own route and carrier, and a carrier has each route once, and at most 128.
+- No datagram can cause a panic while its reply is worked out, and no text in the files can while they're parsed. That leaves out running out of memory or time.
+
+The proofs start from the cells of a row and the fields of a request, and end when a reply is handed to the socket. They rely on Stet's libraries to read CSV, JSON and times.
 
 ## What's only tested
-- Reading the CSV files, and recording their prefixes, routes and labels.
-- Reading a request, passing its values to the proved rules, and writing the reply. Generated lookups compare that whole path with a plain model.
-- That the largest reply fits in a datagram, and that noise doesn't stop the server.
-- Reloading and shutting down, in simulation and in the built server with a million transfers.
+- That every row of the four files reaches the proved code, and that a bad one refuses them all. Generated lookups compare the whole path, from CSV text to a reply's exact bytes, with a plain model that has overlapping prefixes and requests with several faults.
+- The names of a reply's fields, and which punctuation beyond ASCII is ignored.
+- That the largest reply fits in a datagram, and that the server carries on after noise.
+- That a load's four files come from one folder. Simulations swap the `--data` link at startup, during a reload and among senders, and a script swaps it under load in the built server, with a million transfers.
+- That a reload takes effect, that a bad edit keeps the last good data, and shutting down.
 
-The limits on prices and names are checked as the data is loaded.
+## What's checked as it runs
+- The limits on prices and names, as the data is loaded.
+- That the files didn't change while they were read, judging by their identities, sizes and times. That would miss a link that's swapped and swapped back within one read. Files that are replaced one by one may be loaded in between.
