@@ -69,7 +69,7 @@ With a million transfers, it started in 0.6 s and answered about 70,000 lookups 
 - The routes that are offered for a carrier are just those that have the message's label and alphabet, each once. They're in order of price and then of name, and each total is exactly the route's price times the parts.
 
 **Requests and replies**
-- Each JSON object with a valid `id` gets one reply, which is sent to its sender. Nothing else gets one.
+- A JSON object with a valid `id` and no repeated name gets one reply, which is sent to its sender. Nothing else gets one.
 - A refusal names the first fault in the table of errors, and a request with no fault is answered.
 - An answer's JSON has the request's id, number and parts, the number's current carrier, and that carrier's routes for the request's label, alphabet and parts.
 - Requests that differ just in how the number is spelled get the same reply, byte for byte, from the same data at the same time.
@@ -78,13 +78,14 @@ With a million transfers, it started in 0.6 s and answered about 70,000 lookups 
 **The data**
 - A row that's accepted is recorded with its own values. A label lands on just its own route and carrier, and a carrier has each route once, and at most 128.
 - No datagram can cause a panic while its reply is worked out, and no text in the files can while they're parsed. That leaves out running out of memory or time.
+- The server starts catching signals before it loads the data.
 
 The proofs start from the cells of a row and the fields of a request, and end when a reply is handed to the socket. They rely on Stet's libraries to read CSV, JSON and times.
 
 ## What's only tested
 - That every row of the four files reaches the proved code, and that a bad one refuses them all. Generated lookups compare the whole path, from CSV text to a reply's exact bytes, with a plain model that has overlapping prefixes and requests with several faults.
 - The names of a reply's fields, and which punctuation beyond ASCII is ignored.
-- That the largest reply fits in a datagram, and that the server carries on after noise.
+- Receiving datagrams, carrying on after noise, and that the largest reply fits in a datagram.
 - That a load's four files come from one folder. Simulations swap the `--data` link at startup, during a reload and among senders, and a script swaps it under load in the built server, with a million transfers.
 - That a reload takes effect, that a bad edit keeps the last good data, and shutting down.
 
