@@ -138,3 +138,50 @@ test "senders that ask during a swap each get a whole answer from one folder" {
     expect look_up() == new_reply
   })
 }
+
+table Folder | path: Str {
+  earlier    | "old"
+  later      | "new"
+}
+
+type DataFile = prefixes | transfers | routes | labels
+
+// The link points at `folder` until the server next touches `file` there, or for a second.
+data Turn { folder: Folder, file: DataFile }
+
+// Holds up a load, takes the turns, and leaves the link where it began.
+fn expect_rollback_to_old(is_starting: Bool, turns: [Turn]) {
+  with_two_folders(() => {
+    if is_starting { set_disk_fault(:stalled("old/prefixes.csv")) }
+    server = start_command(arguments)
+    wait(1m)
+    if not is_starting {
+      set_disk_fault(:stalled("old/prefixes.csv"))
+      server.signal(:hup)
+      wait(1s)
+    }
+
+    for turn in turns {
+      point_link_at(turn.folder.path)
+      set_disk_fault(:stalled("{turn.folder.path}/{turn.file.name}.csv"), optional: true)
+      wait(1s)
+    }
+
+    point_link_at("old")
+    set_disk_fault(:ok)
+    for _ in 0..12 {
+      wait(1s)
+      expect [old_reply, new_reply].has(look_up())
+    }
+
+    expect look_up() == old_reply
+  })
+}
+
+test "a swap that's undone during a load doesn't mix the folders" {
+  expect_rollback_to_old(is_starting: each(true, false), [
+    Turn { folder: :earlier, file: :labels },
+    Turn { folder: :earlier, file: :transfers },
+    Turn { folder: :later, file: :labels },
+  ])
+}
