@@ -154,13 +154,13 @@ fn expect_rollback_to_old(is_starting: Bool, turns: [Turn]) {
   with_two_folders(() => {
     if is_starting { set_disk_fault(:stalled("old/prefixes.csv")) }
     server = start_command(arguments)
-    wait(1m)
     if not is_starting {
+      wait(1m)
       set_disk_fault(:stalled("old/prefixes.csv"))
       server.signal(:hup)
-      wait(1s)
     }
 
+    wait(1s)
     for turn in turns {
       point_link_at(turn.folder.path)
       set_disk_fault(:stalled("{turn.folder.path}/{turn.file.name}.csv"), optional: true)
@@ -184,4 +184,17 @@ test "a swap that's undone during a load doesn't mix the folders" {
     Turn { folder: :earlier, file: :transfers },
     Turn { folder: :later, file: :labels },
   ])
+}
+
+// The load is let through one file at a time, for up to five passes over the four files.
+test "wherever in a load a swap is made and undone, answers are whole and end up current" {
+  swapped_at = each(1..20)
+  undone_at = each(swapped_at + 1..=20)
+  var turns = List<Turn>()
+  for step in 1..undone_at {
+    folder = if step < swapped_at { Folder.earlier } else { Folder.later }
+    turns.push(Turn { folder, file: DataFile.all[step % 4] })
+  }
+
+  expect_rollback_to_old(is_starting: each(true, false), turns)
 }
