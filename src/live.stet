@@ -3,6 +3,7 @@ import cores
 import error
 import io
 import settings
+import system
 import ./directory { Directory, Files }
 
 const check_interval = 5s
@@ -16,12 +17,20 @@ fn Latest.get(self) -> Frozen<Directory> { @loaded }
 
 fn Latest.set(edit self, take loaded: Frozen<Directory>) { @loaded = loaded }
 
-// The files are read one at a time, so a link that's swapped meanwhile would mix two folders.
-pub fn load(folder: Path) -> Latest {
+pub fn load(folder: Path) -> Latest { Latest { loaded: load_current(folder) } }
+
+fn load_current(folder: Path) -> Frozen<Directory> {
   for _ in 0..max_reads {
-    before = stat_files(folder)
-    files = directory.read_files(folder)
-    if stat_files(folder) == before { return Latest { loaded: parse(files) } }
+    // The link is followed just once, so a swap can't mix two folders.
+    target = system.any_path(io.real_path(folder))
+    before = stat_files(target)
+    files = directory.read_files(target) catch e {
+      // The operator may have swapped the link, and then removed the folder that was being read.
+      if stat_files(folder) != before { continue }
+      fail e
+    }
+
+    if stat_files(folder) == before { return parse(files) }
   }
 
   fail error.new(503, "the data files keep changing")
@@ -31,13 +40,12 @@ fn stat_files(folder: Path) -> List<io.Stat?> {
   directory.file_paths(folder).map(path => io.stat(path))
 }
 
-// Reloads after an edit or a SIGHUP, until it's canceled. A reload that fails is logged, and
-// `on_reload` fails one whose files changed while they were read.
+// Reloads after an edit or a SIGHUP, until it's canceled. A reload that fails is logged.
 pub fn keep_fresh(folder: Path) {
   settings.on_reload(
     directory.file_paths(folder),
     check_interval,
-    _ => parse(directory.read_files(folder)),
+    _ => load_current(folder),
     loaded => Live.set(loaded),
   )
 }

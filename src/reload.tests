@@ -198,3 +198,16 @@ test "wherever in a load a swap is made and undone, answers are whole and end up
 
   expect_rollback_to_old(is_starting: each(true, false), turns)
 }
+
+test "the server starts if the folder that it's reading is swapped out and removed" {
+  with_two_folders(() => {
+    set_disk_fault(:stalled("old/transfers.csv"))
+    _ = start_command(arguments)
+    wait(1s)
+    point_link_at("new")
+    io.remove("old/labels.csv")
+    set_disk_fault(:ok)
+    wait(1s)
+    expect look_up() == new_reply
+  })
+}
