@@ -116,6 +116,44 @@ test "after a bad edit, all of the last good data stays in use until it's mended
   })
 }
 
+test "a file that keeps changing is logged, and isn't loaded until it settles or there's a SIGHUP" {
+  with_server(() => {
+    wait(1m)
+    since = checkpoint()
+    for size in 0..20 {
+      write_file("data/routes.csv", doubled_prices() + "\n".repeat(size))
+      wait(2s)
+      expect look_up("0712345678").contains(`"price":80`)
+    }
+
+    expect since.was_logged("keeps changing")
+    if each(true, false) { wait(10s) } else { reload_config([]) }
+    wait(1s)
+    expect look_up("0712345678").contains(`"price":160`)
+  })
+}
+
+test "a failed reload is tried again about once a minute" {
+  with_server(() => {
+    write_file("data/labels.csv", samples.labels + "hub,airtel,DUKA")
+    wait(3m)
+    since = checkpoint()
+    wait(70s)
+    expect since.was_logged("labels.csv: line 5")
+  })
+}
+
+test "a file that has lost most of its rows is loaded, with a warning" {
+  with_server(() => {
+    wait(1m)
+    since = checkpoint()
+    reload_config([("data/labels.csv", "route,carrier,label\n")])
+    wait(1s)
+    expect look_up("0712345678").ends_with(`"routes":[]}`)
+    expect since.was_logged("Was it truncated?")
+  })
+}
+
 test "senders that ask during a reload each get their own answer, from the old data or the new" {
   with_server(() => {
     (replies, _) = simulate(

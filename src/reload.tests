@@ -5,7 +5,9 @@ import io
 import json
 import system
 import tasks
-import server/scenarios { set_disk_fault, start_command, udp_connect_to, wait, write_bytes }
+import server/scenarios {
+  set_disk_fault, start_command, udp_connect_to, wait, write_bytes, write_file,
+}
 import ./main
 import ./samples { Lookup }
 
@@ -208,6 +210,23 @@ test "the server starts if the folder that it's reading is swapped out and remov
     io.remove("old/labels.csv")
     set_disk_fault(:ok)
     wait(1s)
+    expect look_up() == new_reply
+  })
+}
+
+test "a link that's swapped more often than it's checked is still followed" {
+  with_two_folders(() => {
+    _ = start_command(arguments)
+    wait(1m)
+    for version in 0..5 {
+      for file in DataFile.all {
+        write_file("v{version}/{file.name}.csv", io.read("new/{file.name}.csv"))
+      }
+
+      point_link_at("v{version}")
+      wait(2s)
+    }
+
     expect look_up() == new_reply
   })
 }
