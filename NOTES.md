@@ -22,5 +22,6 @@
 - If a request has several faults, the refusal names the first in README.md's table of errors.
 - Rows may be in any order. A repeated transfer or label is harmless, but a repeated prefix, or a route that's listed twice for a carrier, is refused.
 - A prefix may lack its leading zero. Extra columns, and spaces around a cell, are ignored.
-- If the files change while they're read at startup, they're read again. After five such reads, the server gives up and exits with 1.
+- If the files change while they're read, they're read again. After five such reads the load fails, and at startup the server exits with 1.
+- A failed reload is tried again about once a minute. A file that has shrunk by more than half is loaded, with a warning in the log.
 - A SIGHUP or a SIGTERM during startup is acted on once the data has loaded.

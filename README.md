@@ -86,9 +86,9 @@ The proofs start from the cells of a row and the fields of a request, and end wh
 - That every row of the four files reaches the proved code, and that a bad one refuses them all. Generated lookups compare the whole path, from CSV text to a reply's exact bytes, with a plain model that has overlapping prefixes and requests with several faults.
 - The names of a reply's fields, and which punctuation beyond ASCII is ignored.
 - Receiving datagrams, carrying on after noise, and that the largest reply fits in a datagram.
-- That a load's four files come from one folder. Simulations swap the `--data` link at startup, during a reload and among senders, and a script swaps it under load in the built server, with a million transfers.
+- That a load's four files come from one folder. Simulations swap the `--data` link, and swap it back, all through startup and a reload, and check that the server ends up on the link's folder. Others swap it among senders, and a script swaps it under load in the built server, with a million transfers.
 - That a reload takes effect, that a bad edit keeps the last good data, and shutting down.
 
 ## What's checked as it runs
 - The limits on prices and names, as the data is loaded.
-- That the files didn't change while they were read, judging by their identities, sizes and times. That would miss a link that's swapped and swapped back within one read. Files that are replaced one by one may be loaded in between.
+- That the files didn't change while they were read, judging by their identities, sizes and times. Files that are replaced one by one may be loaded in between.

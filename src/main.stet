@@ -10,6 +10,7 @@ import serving
 import tasks
 import ./live { Live }
 import ./protocol
+import ./watcher
 
 claim never uses Udp.reply except [answer]
 
@@ -60,7 +61,7 @@ fn serve(socket: net.Socket) -> Bool {
 }
 
 fn reload_until_stopped(folder: Path) {
-  _ = tasks.cancel_when(() => Signal.wait_for_term(), () => live.keep_fresh(folder))
+  _ = tasks.cancel_when(() => Signal.wait_for_term(), () => watcher.keep_fresh(folder))
 }
 
 // The exit code is 2 for a bad option or bad data, and 1 for any other failure.

@@ -138,8 +138,8 @@ test "a failed reload is tried again about once a minute" {
     write_file("data/labels.csv", samples.labels + "hub,airtel,DUKA")
     wait(3m)
     since = checkpoint()
-    wait(70s)
-    expect since.was_logged("labels.csv: line 5")
+    wait(4m + 30s)
+    expect 4 <= since.log_lines().count(line => line.contains("labels.csv: line 5")) <= 5
   })
 }
 

@@ -1,0 +1,68 @@
+// When to reload. Each check compares the files with the version that's in use. settings.on_reload
+// compares them with its own last check, so it can miss a swap that's undone during a reload.
+import net
+import tasks
+import ./directory
+import ./live { Live, Version }
+
+const check_interval = 5s
+const retry_interval = 1m
+const checks_before_warning = 5
+
+// Reloads after an edit or a SIGHUP, until it's canceled.
+pub fn keep_fresh(folder: Path) {
+  var hangups = 0, current = Live.version(), unsettled_checks = 0, retry_at = Clock.monotonic()
+  loop {
+    is_asked = wait_for_hangup(edit hangups)
+    previous = replace(edit current, live.version_of(folder))
+    if tasks.is_canceled() { return }
+
+    unsettled_checks = if is_settled(previous, current) { 0 } else { unsettled_checks + 1 }
+    if unsettled_checks == checks_before_warning {
+      Log.line("reload: a file keeps changing, and is only read once it settles, or on SIGHUP")
+    }
+
+    if current != previous { retry_at = Clock.monotonic() }
+    is_due = current != Live.version() and unsettled_checks == 0 and retry_at <= Clock.monotonic()
+    if is_asked or is_due {
+      reload(folder) catch e {
+        if tasks.is_canceled() { return }
+        Log.line("reload: failed, so the last good value is kept: {e}")
+        retry_at = Clock.monotonic() + retry_interval
+      }
+    }
+  }
+}
+
+// Returns false if no SIGHUP has come by the time of the next check.
+fn wait_for_hangup(edit seen: Int) -> Bool {
+  :again(total) = tasks.limit_waits(check_interval, () => Reload.wait(seen)) else return false
+  seen = total
+  true
+}
+
+// An edit may still be under way until two checks agree. A swapped link replaces every file at
+// once.
+fn is_settled(previous: Version, current: Version) -> Bool {
+  for index, stat in current {
+    is_replaced = stat is some(now) and previous[index] is some(was) and not now.is_same_file(was)
+    if not is_replaced { return current == previous }
+  }
+
+  true
+}
+
+fn reload(folder: Path) {
+  before = Live.version()
+  Live.set(live.load(folder))
+  Log.line("reload: done")
+  for index, path in directory.file_paths(folder) {
+    if before[index] is some(was)
+        and Live.version()[index] is some(now)
+        and now.size < was.size / 2 {
+      Log.line(
+        "reload: WARNING: {path} had {was.size} bytes and now has {now.size}. Was it truncated?"
+      )
+    }
+  }
+}
