@@ -1,5 +1,6 @@
 // Tries the built server over real sockets, with a million transfers, the largest datagrams, and
-// senders that keep asking during an edit and during a swap of the data's link.
+// senders that keep asking during an edit and during a swap of the data's link. Then it tries edits
+// that don't fit in the server's memory.
 import exec
 import file_details
 import io
@@ -98,16 +99,28 @@ fn ask_until_reloaded(port: net.Port, sender: Int, before: Terms, after: Terms) 
   panic("the new transfers were never used")
 }
 
-fn main() {
+fn start_server(port: net.Port, take env: List<exec.Variable> = []) -> exec.Child {
   program = Env.get("PROGRAM") else panic("PROGRAM isn't set")
-  port = settings.port("PORT") else panic("PORT isn't set")
+  command = exec.any_program(program, ["--listen", "127.0.0.1:{port}", "--data", "data"])
+  :started(server) = exec.start(command, exec.Start {
+    output: :pipe,
+    error: :file("server.log", :append),
+    env,
+  }) else panic("the server didn't start")
+
+  if Exec.stream(server, :output)?.next() is none { panic("the server didn't start") }
+  server
+}
+
+fn stop_server(server: exec.Child) {
+  if exec.stop(server, :term, 10s) is not :exited(0) { panic("the server didn't stop cleanly") }
+}
+
+fn check_large_data(port: net.Port) {
   save_data("first", 10)
   save_data("second", 20)
   point_link_at("first")
-  command = exec.any_program(program, ["--listen", "127.0.0.1:{port}", "--data", "data"])
-  :started(server) = exec.start(command, exec.Start { output: :pipe, error: :inherit })
-    else panic("the server didn't start")
-  if Exec.stream(server, :output)?.next() is none { panic("the server didn't start") }
+  server = start_server(port)
 
   check_largest_datagrams(port)
 
@@ -123,5 +136,58 @@ fn main() {
   if Exec.signal(server, :hup, false) is not :done { panic("couldn't send SIGHUP") }
   _ = tasks.map_index(16, sender => ask_until_reloaded(port, sender, edited, swapped))
 
-  if exec.stop(server, :term, 10s) is not :exited(0) { panic("the server didn't stop cleanly") }
+  stop_server(server)
+}
+
+fn save_one_transfer(carrier: Str) {
+  io.save(
+    "small/transfers.csv",
+    "number,carrier,effective\n{nth_number(0)},{carrier},2020-01-01T00:00:00Z\n",
+  )
+}
+
+fn first_carrier(socket: net.Socket) -> Text {
+  ask(socket, Request { id: "first", number: nth_number(0) }).carrier
+}
+
+// Reloads, and keeps asking until the log has another line with `outcome` in it. Returns the
+// carriers that the replies named, in order and without repeats.
+fn carriers_during_reload(server: exec.Child, socket: net.Socket, outcome: Str) -> List<Text> {
+  var carriers: List<Text> = [first_carrier(socket)]
+  logged = io.read_text("server.log").count(outcome)
+  if Exec.signal(server, :hup, false) is not :done { panic("couldn't send SIGHUP") }
+  deadline = Clock.monotonic() + 50s
+  while io.read_text("server.log").count(outcome) == logged {
+    if Clock.monotonic() > deadline { panic("the reload never ended as it should") }
+    carriers.push_unique(first_carrier(socket))
+  }
+
+  carriers.push_unique(first_carrier(socket))
+  carriers
+}
+
+fn check_edits_too_large_for_memory(port: net.Port) {
+  save_data("small", 10)
+  save_one_transfer("airtel")
+  point_link_at("small")
+  server = start_server(port, [exec.Variable { name: "STET_MEMORY", value: "64M" }])
+  socket = connect(port)
+
+  save_transfers("small", "telkom")
+  if carriers_during_reload(server, socket, "reload: failed") != ["airtel"] {
+    panic("the last good data wasn't kept")
+  }
+
+  save_one_transfer("telkom")
+  if carriers_during_reload(server, socket, "reload: done").last() != "telkom" {
+    panic("the mended data wasn't loaded")
+  }
+
+  stop_server(server)
+}
+
+fn main() {
+  port = settings.port("PORT") else panic("PORT isn't set")
+  check_large_data(port)
+  check_edits_too_large_for_memory(port)
 }
