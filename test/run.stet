@@ -166,6 +166,16 @@ fn carriers_during_reload(server: exec.Child, socket: net.Socket, outcome: Str) 
   carriers
 }
 
+fn check_edit_is_refused(server: exec.Child, socket: net.Socket) {
+  if carriers_during_reload(server, socket, "memory") != ["airtel"] {
+    panic("the last good data wasn't kept")
+  }
+}
+
+const small_files: List<Path> = [
+  "small/prefixes.csv", "small/transfers.csv", "small/routes.csv", "small/labels.csv",
+]
+
 fn check_edits_too_large_for_memory(port: net.Port) {
   save_data("small", 10)
   save_one_transfer("airtel")
@@ -174,8 +184,17 @@ fn check_edits_too_large_for_memory(port: net.Port) {
   socket = connect(port)
 
   save_transfers("small", "telkom")
-  if carriers_during_reload(server, socket, "reload: failed") != ["airtel"] {
-    panic("the last good data wasn't kept")
+  check_edit_is_refused(server, socket)
+  save_one_transfer("airtel")
+
+  // The first of these can't be read, and the second only grows too large as it's parsed.
+  for text in ["x".repeat(100_000_000), ",".repeat(10_000_000)] {
+    for path in small_files {
+      good = io.read_text(path)
+      io.save(path, text)
+      check_edit_is_refused(server, socket)
+      io.save(path, good)
+    }
   }
 
   save_one_transfer("telkom")
