@@ -56,7 +56,7 @@ The server reloads the files on SIGHUP, or within about ten seconds of an edit, 
 
 The exit code is 0 after SIGTERM, 2 for a bad option or bad data at startup, and 1 for any other failure.
 
-With a million transfers, it started in 0.6 s and answered about 70,000 lookups a second on loopback. It held about 310 MB, and 460 MB during a reload.
+With a million transfers, it started in 0.6 s and answered about 70,000 lookups a second on loopback. It held about 250 MB, and 460 MB during a reload, which needed a memory limit of 600 MB. That limit is the container's or the machine's, unless `STET_MEMORY` sets a lower one, as it should on a shared machine. A reload that doesn't fit is logged, and the last good data is kept.
 
 ## What's proved
 **Numbers**
@@ -87,7 +87,7 @@ The proofs start from the cells of a row and the fields of a request, and end wh
 - The names of a reply's fields, and which punctuation beyond ASCII is ignored.
 - Receiving datagrams, carrying on after noise, and that the largest reply fits in a datagram.
 - That a load's four files come from one folder. Simulations swap the `--data` link, and swap it back, all through startup and a reload, and check that the server ends up on the link's folder. Others swap it among senders, and a script swaps it under load in the built server, with a million transfers.
-- That a reload takes effect, that a bad edit keeps the last good data, and shutting down.
+- That a reload takes effect, that an edit that's bad or too large for memory keeps the last good data, and shutting down.
 
 ## What's checked as it runs
 - The limits on prices and names, as the data is loaded.

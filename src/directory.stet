@@ -52,7 +52,7 @@ pub fn read_files(folder: Path) -> Files {
 
 // One bad row refuses all of the data, since skipping it could misroute messages.
 pub fn parse(files: Files) -> Directory fails settings.Invalid {
-  // A panic during a reload would end the server.
+  // Bad data always gets a reason that the operator can act on.
   claim never panics
 
   var directory = Directory { carriers: Carriers(), routes: Routes() }

@@ -4,6 +4,7 @@ import cores
 import error
 import io
 import system
+import tasks
 import ./directory { Directory, Files }
 
 const max_reads = 5
@@ -21,7 +22,14 @@ fn Latest.version(self) -> Version { @source }
 
 fn Latest.set(edit self, take latest: Latest) { self = latest }
 
+// Data that's too large for memory only fails the load, and doesn't end the server.
 pub fn load(folder: Path) -> Latest {
+  tasks.isolated(() => read_and_parse(folder)) catch tasks.StopReport(stop) {
+    fail error.new(503, "the load was stopped: {stop.reason}")
+  }
+}
+
+fn read_and_parse(folder: Path) -> Latest {
   for _ in 0..max_reads {
     // The link is followed just once, so a swap can't mix two folders.
     target = system.any_path(io.real_path(folder))
