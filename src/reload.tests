@@ -230,3 +230,16 @@ test "a link that's swapped more often than it's checked is still followed" {
     expect look_up() == new_reply
   })
 }
+
+test "a disk that hangs stops neither the lookups nor a shutdown" {
+  with_two_folders(() => {
+    server = start_command(arguments)
+    wait(1m)
+    set_disk_fault(:stalled(each("old", "old/labels.csv")))
+    if each(true, false) { server.signal(:hup) }
+    wait(1m)
+    expect look_up() == old_reply
+    server.signal(:term)
+    expect server.wait_for_exit(1s) == 0
+  })
+}
