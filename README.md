@@ -52,7 +52,7 @@ The `--data` folder has four CSV files. Each needs its header, even if it has no
 
 So that a reply fits in a datagram, a carrier can have 128 routes, and the name of a route or a carrier can have 64 bytes.
 
-The server reloads the files on SIGHUP, or within about ten seconds of an edit, and keeps answering while it parses them. Lookups do wait while the files are read or checked, so keep them on a local disk. If any row is bad, it logs the file and the line, and keeps all of the last good data. Replace a file by renaming a new one over it, so that it's never read half written. To change several at once, make `--data` a symbolic link and swap that.
+The server reloads the files on SIGHUP, or within about ten seconds of an edit, and keeps answering meanwhile, even if the disk hangs. If any row is bad, it logs the file and the line, and keeps all of the last good data. Replace a file by renaming a new one over it, so that it's never read half written. To change several at once, make `--data` a symbolic link and swap that.
 
 The exit code is 0 after SIGTERM, 2 for a bad option or bad data at startup, and 1 for any other failure.
 
@@ -87,7 +87,7 @@ The proofs start from the cells of a row and the fields of a request, and end wh
 - The names of a reply's fields, and which punctuation beyond ASCII is ignored.
 - Receiving datagrams, carrying on after noise, and that the largest reply fits in a datagram.
 - That a load's four files come from one folder. Simulations swap the `--data` link, and swap it back, all through startup and a reload, and check that the server ends up on the link's folder. Others swap it among senders, and a script swaps it under load in the built server, with a million transfers.
-- That a reload takes effect, that an edit that's bad or too large for memory keeps the last good data, and shutting down.
+- That a reload takes effect, that an edit that's bad or too large for memory keeps the last good data, that lookups go on if the disk hangs, and shutting down.
 
 ## What's checked as it runs
 - The limits on prices and names, as the data is loaded.

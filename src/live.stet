@@ -30,24 +30,31 @@ pub fn load(folder: Path) -> Latest {
 }
 
 fn read_and_parse(folder: Path) -> Latest {
+  (files, source) = cores.without_blocking(() => read_one_version(folder))
+  Latest { loaded: parse(files), source }
+}
+
+fn read_one_version(folder: Path) -> (Files, Version) {
   for _ in 0..max_reads {
     // The link is followed just once, so a swap can't mix two folders.
     target = system.any_path(io.real_path(folder))
-    source = version_of(target)
+    source = stat_files(target)
     files = directory.read_files(target) catch e {
       // The operator may have swapped the link, and then removed the folder that was being read.
-      if version_of(folder) != source { continue }
+      if stat_files(folder) != source { continue }
       fail e
     }
 
-    if version_of(folder) == source { return Latest { loaded: parse(files), source } }
+    if stat_files(folder) == source { return (files, source) }
   }
 
   fail error.new(503, "the data files keep changing")
 }
 
+pub fn version_of(folder: Path) -> Version { cores.without_blocking(() => stat_files(folder)) }
+
 // If a file can't be reached, reading it says why.
-pub fn version_of(folder: Path) -> Version {
+fn stat_files(folder: Path) -> Version {
   arrays.map(directory.file_paths(folder), path => io.stat(path) catch _ { none })
 }
 

@@ -57,7 +57,7 @@ fn point_link_at(folder: Str) {
 
 const arguments = "--listen 127.0.0.1:8090 --data current"
 
-// A lookup waits while a file is read, and a simulation can make that slow.
+// A simulation can hold up the server for a while.
 fn look_up(client: Str = "sender") -> Text {
   udp_connect_to(client, 8090)
   write_bytes(client, json.encode(Lookup {}), 30s).bytes().utf8_lossy()

@@ -1,5 +1,6 @@
 // When to reload. Each check compares the files with the version that's in use. settings.on_reload
 // compares them with its own last check, so it can miss a swap that's undone during a reload.
+import cores
 import net
 import tasks
 import ./directory
@@ -14,7 +15,8 @@ pub fn keep_fresh(folder: Path) {
   var hangups = 0, current = Live.version(), unsettled_checks = 0, retry_at = Clock.monotonic()
   loop {
     is_asked = wait_for_hangup(edit hangups)
-    previous = replace(edit current, live.version_of(folder))
+    previous = current
+    current = live.version_of(folder) catch cores.Interrupted(_) { return }
     if tasks.is_canceled() { return }
 
     unsettled_checks = if is_settled(previous, current) { 0 } else { unsettled_checks + 1 }
