@@ -83,6 +83,15 @@ test "the server doesn't start on bad data, and says where it's bad" {
   })
 }
 
+test "a label that a spreadsheet saved as Windows-1252 is bad data, with its line" {
+  with_server(autostart: false, () => {
+    write_file("data/labels.csv", concat([samples.labels, "direct,airtel,Caf", [0xe9]]))
+    result = run_command("--listen 127.0.0.1:8090 --data data")
+    expect result.exit_code == 2
+    expect result.stderr.contains("labels.csv: line 5: the text isn't UTF-8")
+  })
+}
+
 fn doubled_prices() -> Text { samples.routes.replace("80", "160").replace("45", "90") }
 
 test "an edit is picked up with no signal" {
