@@ -92,6 +92,24 @@ test "a label that a spreadsheet saved as Windows-1252 is bad data, with its lin
   })
 }
 
+test "whatever bytes a bad row has, the server names its file and line, and exits with 2" (
+  noise: List<u8>,
+) {
+  (name, good) = each(
+    ("prefixes.csv", samples.prefixes),
+    ("transfers.csv", samples.transfers),
+    ("routes.csv", samples.routes),
+    ("labels.csv", samples.labels),
+  )
+  with_server(autostart: false, () => {
+    // No file allows an empty first cell.
+    write_file("data/{name}", concat([good, ",", noise.filter(byte => byte != '\n')]))
+    result = run_command("--listen 127.0.0.1:8090 --data data")
+    expect result.exit_code == 2
+    expect result.stderr.contains(name) and result.stderr.contains("line {good.count("\n") + 1}")
+  })
+}
+
 fn doubled_prices() -> Text { samples.routes.replace("80", "160").replace("45", "90") }
 
 test "an edit is picked up with no signal" {
