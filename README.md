@@ -41,7 +41,7 @@ A refusal looks like `{"reply_to":"1","error":"bad_number"}`.
 A datagram that isn't a JSON object with a valid `id` gets no reply. A lookup changes nothing, so if a reply is lost, ask again.
 
 ## The data
-The `--data` folder has four CSV files. Each needs its header, even if it has no rows.
+The `--data` folder has four CSV files, in UTF-8. Each needs its header, even if it has no rows.
 
 | File | Columns | Each row |
 |-|-|-|
@@ -54,7 +54,7 @@ So that a reply fits in a datagram, a carrier can have 128 routes, and the name 
 
 The server reloads the files on SIGHUP, or within about ten seconds of an edit, and keeps answering meanwhile, even if the disk hangs. If any row is bad, it logs the file and the line, and keeps all of the last good data. Replace a file by renaming a new one over it, so that it's never read half written. To change several at once, make `--data` a symbolic link and swap that.
 
-The exit code is 0 after SIGTERM, 2 for a bad option or bad data at startup, and 1 for any other failure.
+The exit code is 0 after SIGTERM, 2 for a bad option or bad data at startup, and 1 for any other failure, such as a file that can't be read.
 
 With a million transfers, it started in 0.6 s and answered about 70,000 lookups a second on loopback. It held about 250 MB, and 460 MB during a reload, which needed a memory limit of 600 MB. That limit is the container's or the machine's, unless `STET_MEMORY` sets a lower one, as it should on a shared machine. A reload that doesn't fit is logged, and the last good data is kept.
 

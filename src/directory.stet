@@ -43,11 +43,23 @@ pub fn file_paths(folder: Path) -> [Path; 4] {
 pub fn read_files(folder: Path) -> Files {
   [prefixes_path, transfers_path, routes_path, labels_path] = file_paths(folder)
   Files {
-    prefixes: io.read_text(prefixes_path),
-    transfers: io.read_text(transfers_path),
-    routes: io.read_text(routes_path),
-    labels: io.read_text(labels_path),
+    prefixes: as_text("prefixes.csv", io.read(prefixes_path)),
+    transfers: as_text("transfers.csv", io.read(transfers_path)),
+    routes: as_text("routes.csv", io.read(routes_path)),
+    labels: as_text("labels.csv", io.read(labels_path)),
   }
+}
+
+fn as_text(file_name: Literal, bytes: [u8]) -> Text fails settings.Invalid {
+  if bytes.utf8() is some(text) { return text }
+
+  var line_number = 1
+  for line in bytes.split('\n') {
+    if line.utf8() is none { break }
+    line_number += 1
+  }
+
+  fail invalid(file_name, "line {line_number}: the text isn't UTF-8")
 }
 
 // One bad row refuses all of the data, since skipping it could misroute messages.
