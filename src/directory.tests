@@ -75,3 +75,10 @@ test "a label needs a route to its carrier" {
   message = problem_with(Files { ..samples.files(), labels: samples.labels + row })
   expect message == "labels.csv: line 5: {RowProblem.unknown_route.message}"
 }
+
+test "a million repeats of a transfer load in good time" {
+  repeats = "0710000002,airtel,2021-01-01T00:00:00Z\n".repeat(1_000_000)
+  loaded = parse(Files { ..samples.files(), transfers: samples.transfers + repeats })
+  moved = time.parse("2021-01-01T00:00:00Z") else panic("that's a time")
+  expect loaded.carriers.carrier_at("710000002", moved) == "airtel"
+}
