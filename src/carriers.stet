@@ -11,12 +11,9 @@ pub type Carriers {
   prefixes: Map<Text, Carrier> = Map(),
   transfers: Map<Text, List<Transfer>> = Map(),  // by number, and in no particular order
 }
-  // A number never goes to two carriers at once, so the order of its transfers can't matter.
-  claim every _, history in @transfers {
-    every a in history {
-      every b in history { a.effective != b.effective or a.carrier == b.carrier }
-    }
-  }
+  // A number has at most one transfer at any instant, so it never goes to two carriers at once, and
+  // repeats take no room.
+  claim every _, history in @transfers { history.all_distinct(transfer => transfer.effective) }
 
 pub fn Carriers.new() -> Carriers {
   claim every digits: Text {
