@@ -52,7 +52,8 @@ pub fn Carriers.add_transfer(edit self, number: Number, transfer: Transfer) -> B
     other.effective != transfer.effective or other.carrier == transfer.carrier
   }
 
-  claim @history(number) == if result { before + [transfer] } else { before }
+  claim @history(number)
+    == if result and not before.has(transfer) { before + [transfer] } else { before }
 
   // One customer's transfer never moves anyone else.
   claim identical(@prefixes, old @prefixes)
@@ -65,7 +66,7 @@ pub fn Carriers.add_transfer(edit self, number: Number, transfer: Transfer) -> B
     return false
   }
 
-  history.push(transfer)
+  history.push_unique(transfer)
   true
 }
 

@@ -119,12 +119,14 @@ fn Directory.check_carrier(self, carrier: Str) fails RowProblem {
 }
 
 fn Directory.add_transfer(edit self, row: TransferRow) fails RowProblem {
-  claim if succeeds {
-    numbers.normalize(row.number) is some(moved)
-      and time.parse(row.effective) is some(instant)
-      and @carriers.history(moved)
-        == (old self).carriers.history(moved)
-          + [Transfer { carrier: row.carrier, effective: instant }]
+  claim if numbers.normalize(row.number) is some(moved)
+      and time.parse(row.effective) is some(instant) {
+    before = (old self).carriers.history(moved)
+    written = Transfer { carrier: row.carrier, effective: instant }
+    fails
+      or @carriers.history(moved) == if before.has(written) { before } else { before + [written] }
+  } else {
+    fails
   }
 
   @check_carrier(row.carrier)
