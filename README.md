@@ -76,7 +76,8 @@ With a million transfers, it started in 0.6 s and answered about 70,000 lookups 
 - All of a reply is worked out from one load of the data, and one reading of the clock.
 
 **The data**
-- A row that's accepted is recorded with its own values. A label lands on just its own route and carrier, and a carrier has each route once, and at most 128.
+- A row is accepted just if its cells can be read, the carrier or route that it refers to is known, and it doesn't clash with the rows before it. Which text counts as a prefix is only tested.
+- A row that's accepted is recorded with its own values, and changes nothing else. A repeated transfer is kept once. A label lands on just its own route and carrier, and a carrier has each route once, and at most 128.
 - No datagram can cause a panic while its reply is worked out, and no text in the files can while they're parsed. That leaves out running out of memory or time.
 - The server starts catching signals before it loads the data.
 

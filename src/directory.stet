@@ -107,6 +107,17 @@ fn Directory.add_prefix(edit self, row: PrefixRow) fails RowProblem {
   claim succeeds == (numbers.is_prefix(digits) and (old self).carriers.allocation(digits) is none)
   claim if succeeds { @carriers.allocation(digits) == row.carrier }
 
+  // It allocates no other prefix, and makes just its own carrier known.
+  claim identical(@routes, old @routes)
+  claim every other: Text {
+    (other == digits or @carriers.allocation(other) == (old self).carriers.allocation(other))
+      and @carriers.history(other) == (old self).carriers.history(other)
+  }
+
+  claim every name: Text {
+    @carrier_names.has(name) == ((old @carrier_names).has(name) or succeeds and name == row.carrier)
+  }
+
   // A spreadsheet may have dropped the leading zero.
   prefix = Prefix.of(row.prefix.trim_prefix("0")) else fail :bad_prefix
   if not @carriers.add_prefix(prefix, row.carrier) { fail :repeated_prefix }
@@ -123,10 +134,20 @@ fn Directory.add_transfer(edit self, row: TransferRow) fails RowProblem {
       and time.parse(row.effective) is some(instant) {
     before = (old self).carriers.history(moved)
     written = Transfer { carrier: row.carrier, effective: instant }
-    fails
-      or @carriers.history(moved) == if before.has(written) { before } else { before + [written] }
+    conflicts = before.any(other => other.effective == instant and other.carrier != row.carrier)
+    after = if fails or before.has(written) { before } else { before + [written] }
+    succeeds == (@carrier_names.has(row.carrier) and not conflicts)
+      and @carriers.history(moved) == after
   } else {
     fails
+  }
+
+  // It changes nothing but its own number's transfers.
+  claim identical(self, Directory { ..old self, carriers: @carriers })
+  claim every other: Text {
+    @carriers.allocation(other) == (old self).carriers.allocation(other)
+      and (numbers.normalize(row.number) == other
+        or @carriers.history(other) == (old self).carriers.history(other))
   }
 
   @check_carrier(row.carrier)
@@ -138,6 +159,19 @@ fn Directory.add_transfer(edit self, row: TransferRow) fails RowProblem {
 
 fn Directory.add_route(edit self, row: RouteRow) fails RowProblem {
   spec before = (old self).routes.listed(row.carrier)
+
+  claim succeeds
+    == (@carrier_names.has(row.carrier)
+      and parse_alphabets(row.alphabets) returns _
+      and before.size < 128
+      and not before.any(route => route.name == row.route))
+
+  // It changes no other route, of this carrier or of another.
+  claim identical(self, Directory { ..old self, routes: @routes })
+  claim identical(@routes.listed(row.carrier).first_items(before.size), before)
+  claim every other: Text {
+    other == row.carrier or identical(@routes.listed(other), (old self).routes.listed(other))
+  }
 
   // A route starts with no labels, and with just the alphabets that its row names.
   claim if succeeds {
@@ -159,6 +193,9 @@ fn Directory.add_route(edit self, row: RouteRow) fails RowProblem {
 }
 
 fn parse_alphabets(cell: Str) -> List<Alphabet> fails RowProblem {
+  claim succeeds
+    == (not cell.word_list().is_empty()
+      and every word in cell.word_list() { word == "gsm7" or word == "ucs2" })
   claim if succeeds {
     result.size == cell.word_list().size
       and every i, alphabet in result { alphabet.name == cell.word_list()[i] }
@@ -183,6 +220,14 @@ fn Directory.add_label(edit self, row: LabelRow) fails RowProblem {
               or carrier == row.carrier and route.name == row.route and label == row.label)
         }
       }
+  }
+
+  // It changes nothing but labels.
+  claim identical(self, Directory { ..old self, routes: @routes })
+  claim every carrier: Text {
+    every i, route in @routes.listed(carrier) {
+      identical(route, Route { ..(old self).routes.listed(carrier)[i], labels: route.labels })
+    }
   }
 
   if not @routes.register(row.carrier, row.route, row.label) { fail :unknown_route }
