@@ -1,6 +1,6 @@
 // Tries the built server over real sockets, with a million transfers, the largest datagrams, and
 // senders that keep asking during an edit and during a swap of the data's link. Then it tries edits
-// that don't fit in the server's memory.
+// that don't fit in the server's memory, and a pipe in place of a file.
 import exec
 import file_details
 import io
@@ -166,8 +166,8 @@ fn carriers_during_reload(server: exec.Child, socket: net.Socket, outcome: Str) 
   carriers
 }
 
-fn check_edit_is_refused(server: exec.Child, socket: net.Socket) {
-  if carriers_during_reload(server, socket, "memory") != ["airtel"] {
+fn check_edit_is_refused(server: exec.Child, socket: net.Socket, reason: Str) {
+  if carriers_during_reload(server, socket, reason) != ["airtel"] {
     panic("the last good data wasn't kept")
   }
 }
@@ -176,7 +176,7 @@ const small_files: List<Path> = [
   "small/prefixes.csv", "small/transfers.csv", "small/routes.csv", "small/labels.csv",
 ]
 
-fn check_edits_too_large_for_memory(port: net.Port) {
+fn check_unloadable_edits(port: net.Port) {
   save_data("small", 10)
   save_one_transfer("airtel")
   point_link_at("small")
@@ -184,7 +184,7 @@ fn check_edits_too_large_for_memory(port: net.Port) {
   socket = connect(port)
 
   save_transfers("small", "telkom")
-  check_edit_is_refused(server, socket)
+  check_edit_is_refused(server, socket, "out of memory")
   save_one_transfer("airtel")
 
   // The first of these can't be read, and the second only grows too large as it's parsed.
@@ -192,10 +192,16 @@ fn check_edits_too_large_for_memory(port: net.Port) {
     for path in small_files {
       good = io.read_text(path)
       io.save(path, text)
-      check_edit_is_refused(server, socket)
+      check_edit_is_refused(server, socket, "out of memory")
       io.save(path, good)
     }
   }
+
+  // Nobody writes to this pipe, so a read of it would never end.
+  io.remove("small/transfers.csv")
+  file_details.make_pipe("small/transfers.csv", 0o600)
+  check_edit_is_refused(server, socket, "regular file")
+  io.remove("small/transfers.csv")
 
   save_one_transfer("telkom")
   if carriers_during_reload(server, socket, "reload: done").last() != "telkom" {
@@ -208,5 +214,5 @@ fn check_edits_too_large_for_memory(port: net.Port) {
 fn main() {
   port = settings.port("PORT") else panic("PORT isn't set")
   check_large_data(port)
-  check_edits_too_large_for_memory(port)
+  check_unloadable_edits(port)
 }
