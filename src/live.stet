@@ -39,6 +39,12 @@ fn read_one_version(folder: Path) -> (Files, Version) {
     // The link is followed just once, so a swap can't mix two folders.
     target = system.any_path(io.real_path(folder))
     source = stat_files(target)
+
+    // A read of a pipe or a device may never end.
+    if source.any(stat => stat is some(found) and found.kind is not :file) {
+      fail error.new(503, "one of the data files isn't a regular file")
+    }
+
     files = directory.read_files(target) catch e {
       // The operator may have swapped the link, and then removed the folder that was being read.
       if stat_files(folder) != source { continue }
