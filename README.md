@@ -26,7 +26,7 @@ A request is one datagram that holds a JSON object. It needs all five fields, an
 | `number` | A string with a Kenyan mobile number: nine digits that begin with 7 or 1, alone or after `0`, `254`, `+254`, `00254` or `000254`. `+254 (0)` works too. Spaces, dashes, dots and parentheses are ignored |
 | `label` | The sender label, spelled exactly as it was registered |
 | `alphabet` | `gsm7` or `ucs2` |
-| `length` | Septets for `gsm7`, where `€` and the other extension characters count twice. 16-bit units for `ucs2`, where most emoji do |
+| `length` | A JSON integer, so not `161.0`. Septets for `gsm7`, where `€` and the other extension characters count twice. 16-bit units for `ucs2`, where most emoji do |
 
 One part holds 160 septets or 70 units. In a longer message, each holds 153 or 67. A route's `price` is per part, and its `total` is for the message. If no route can carry the message, `routes` is empty.
 
@@ -38,7 +38,7 @@ A refusal looks like `{"reply_to":"1","error":"bad_number"}`.
 | `too_long` | The message needs more than the 255 parts that SMS allows |
 | `unknown_number` | The number has no prefix, and no transfer that's in effect |
 
-A datagram that isn't a JSON object with a valid `id` gets no reply. A lookup changes nothing, so if a reply is lost, ask again.
+A datagram that isn't a JSON object with a valid `id` gets no reply, and nor does one in which an object repeats a name. A lookup changes nothing, so if a reply is lost, ask again.
 
 ## The data
 The `--data` folder has four CSV files, in UTF-8. Each needs its header, even if it has no rows.
@@ -52,11 +52,11 @@ The `--data` folder has four CSV files, in UTF-8. Each needs its header, even if
 
 So that a reply fits in a datagram, a carrier can have 128 routes, and the name of a route or a carrier can have 64 bytes.
 
-The server reloads the files on SIGHUP, or within about ten seconds of an edit, and keeps answering meanwhile, even if the disk hangs. If any row is bad, it logs the file and the line, and keeps all of the last good data. Replace a file by renaming a new one over it, so that it's never read half written. To change several at once, make `--data` a symbolic link and swap that.
+The server reloads the files on SIGHUP, or within about ten seconds of an edit, and keeps answering meanwhile, even if the disk hangs. Without a SIGHUP, it waits until the files have stayed the same for five seconds, so a job that replaces one more often than that has to send the signal. If any row is bad, it logs the file and the line, and keeps all of the last good data. Replace a file by renaming a new one over it, so that it's never read half written. To change several at once, make `--data` a symbolic link and swap that.
 
 The exit code is 0 after SIGTERM, 2 for a bad option or bad data at startup, and 1 for any other failure, such as a file that can't be read.
 
-With a million transfers, it started in 0.6 s and answered about 70,000 lookups a second on loopback. It held about 250 MB, and 460 MB during a reload, which needed a memory limit of 600 MB. That limit is the container's or the machine's, unless `STET_MEMORY` sets a lower one, as it should on a shared machine. A reload that doesn't fit is logged, and the last good data is kept.
+With a million transfers, it started in 0.6 s and answered about 70,000 lookups a second on loopback. It held about 310 MB, and 460 MB during a reload, which needed a memory limit of 600 MB. That limit is the container's or the machine's, unless `STET_MEMORY` sets a lower one, as it should on a shared machine. A reload that doesn't fit is logged, and the last good data is kept.
 
 ## What's proved
 **Numbers**
@@ -88,7 +88,7 @@ The proofs start from the cells of a row and the fields of a request, and end wh
 - The names of a reply's fields, and which punctuation beyond ASCII is ignored.
 - Receiving datagrams, carrying on after noise, and that the largest reply fits in a datagram.
 - That a load's four files come from one folder. Simulations swap the `--data` link, and swap it back, all through startup and a reload, and check that the server ends up on the link's folder. Others swap it among senders, and a script swaps it under load in the built server, with a million transfers.
-- That a reload takes effect, that an edit that's bad or too large for memory keeps the last good data, that lookups go on if the disk hangs, and shutting down.
+- When a reload starts and that it takes effect, that an edit that's bad or too large for memory keeps the last good data, that lookups go on if the disk hangs, and shutting down.
 
 ## What's checked as it runs
 - The limits on prices and names, as the data is loaded.

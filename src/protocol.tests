@@ -24,6 +24,7 @@ test "a refusal says which field is wrong" {
     ("label", `""`, "bad_label"),
     ("length", "-1", "bad_length"),
     ("length", "1.5", "bad_length"),
+    ("length", "161.0", "bad_length"),
     ("length", "99999999999999999999", "bad_length"),
     ("length", "39016", "too_long"),
     ("alphabet", `"latin1"`, "bad_alphabet"),
@@ -62,6 +63,11 @@ test "a datagram is a request only if its id is a string of up to 256 bytes" {
   expect reply_with("id", "7") is none
   expect reply_with("id", json.quote("x".repeat(256))) is not none
   expect reply_with("id", json.quote("x".repeat(257))) is none
+}
+
+test "a repeated name gets no reply, even inside an unknown field" {
+  expect reply_with("label", `"DUKA","label":"BENKI"`) is none
+  expect reply_with("campaign", `{"week":1,"week":2}`) is none
 }
 
 test "an unknown field is ignored" {
