@@ -1,5 +1,4 @@
 // The directory that's in use. A reload builds a new one beside it, and swaps that in whole.
-import arrays
 import cores
 import error
 import io
@@ -12,7 +11,7 @@ const max_reads = 5
 pub shared port Live = Latest { get, version, set }
 
 // The identity, size and time of each file, or none for one that can't be reached.
-pub type Version = [io.Stat?; 4]
+pub type Version = List<io.Stat?>
 
 pub type Latest { loaded: Frozen<Directory>, source: Version }
 
@@ -61,7 +60,7 @@ pub fn version_of(folder: Path) -> Version { cores.without_blocking(() => stat_f
 
 // If a file can't be reached, reading it says why.
 fn stat_files(folder: Path) -> Version {
-  arrays.map(directory.file_paths(folder), path => io.stat(path) catch _ { none })
+  directory.file_paths(folder).map(path => io.stat(path) catch _ { none })
 }
 
 fn parse(files: Files) -> Frozen<Directory> {
