@@ -30,6 +30,10 @@ A request is one datagram that holds a JSON object. It needs all five fields, an
 
 One part holds 160 septets or 70 units. In a longer message, each holds 153 or 67. A route's `price` is per part, and its `total` is for the message. If no route can carry the message, `routes` is empty.
 
+**A quote by length can fall short.** It counts every part as full, but a character that takes two units can't be divided between parts. So 153 euro signs are quoted as two parts, and take three.
+
+**Beware of numbers from a spreadsheet.** Nine bare digits are accepted and dots are ignored, so `71234567.0`, which is a digit short, is taken for 0712 345 670.
+
 A refusal looks like `{"reply_to":"1","error":"bad_number"}`.
 
 | Error | Meaning |
@@ -52,7 +56,7 @@ The `--data` folder has four CSV files, in UTF-8. Each needs its header, even if
 
 So that a reply fits in a datagram, a carrier can have 128 routes, and the name of a route or a carrier can have 64 bytes.
 
-The server reloads the files on SIGHUP, or within about ten seconds of an edit, and keeps answering meanwhile, even if the disk hangs. Without a SIGHUP, it waits until the files have stayed the same for five seconds, so a job that replaces one more often than that has to send the signal. If any row is bad, it logs the file and the line, and keeps all of the last good data. Replace a file by renaming a new one over it, so that it's never read half written. To change several at once, make `--data` a symbolic link and swap that.
+The server reloads the files on SIGHUP, or within about ten seconds of an edit, and keeps answering meanwhile, even if the disk hangs. Without a SIGHUP, it waits until the files have stayed the same for five seconds, so a job that replaces one more often than that has to send the signal. If any row is bad, it logs the file and the line, and keeps all of the last good data. Replace a file by renaming a new one over it, so that it's never read half written. To change several at once, make `--data` a symbolic link and swap that. That's advised, but not required.
 
 The exit code is 0 after SIGTERM, 2 for a bad option or bad data at startup, and 1 for any other failure, such as a file that can't be read.
 
