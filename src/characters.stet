@@ -1,0 +1,50 @@
+// Which characters each alphabet spells, and how many units they take.
+must not panic
+
+import ./messages { Alphabet }
+
+const max_reported = 10
+
+// GSM-7 writes a character of its extension table as an escape and one more septet.
+type Gsm7Table = basic | extension
+
+fn gsm7_table(char: Char) -> Gsm7Table? {
+  match char {
+    '\u{c}' | '^' | '{' | '}' | '\\' | '[' | '~' | ']' | '|' | '€' => :extension
+    '\n' | '\r' | ' '..='Z' | '_' | 'a'..='z' => :basic
+    '£' | '¥' | 'è' | 'é' | 'ù' | 'ì' | 'ò' | 'Ç' | 'Ø' | 'ø' | 'Å' | 'å' => :basic
+    'Δ' | 'Φ' | 'Γ' | 'Λ' | 'Ω' | 'Π' | 'Ψ' | 'Σ' | 'Θ' | 'Ξ' | 'Æ' | 'æ' | 'ß' | 'É' => :basic
+    '¤' | '¡' | 'Ä' | 'Ö' | 'Ñ' | 'Ü' | '§' | '¿' | 'ä' | 'ö' | 'ñ' | 'ü' | 'à' => :basic
+    else => none
+  }
+}
+
+pub fn can_spell(char: Char, alphabet: Alphabet) -> Bool {
+  match alphabet {
+    :gsm7 => gsm7_table(char) is not none
+    :ucs2 => true
+  }
+}
+
+// How many units a character takes in an alphabet that can spell it.
+pub fn units(char: Char, alphabet: Alphabet) -> Int {
+  claim 1 <= result <= 2
+
+  is_wide = match alphabet {
+    :gsm7 => gsm7_table(char) == :extension
+    :ucs2 => Int(char) > 0xffff
+  }
+
+  if is_wide { 2 } else { 1 }
+}
+
+// Returns the first ten different characters that GSM-7 can't spell, in order of appearance.
+pub fn not_gsm7(text: [Char]) -> List<Char> {
+  var found = List<Char>()
+  for char in text {
+    if found.size == max_reported { break }
+    if not can_spell(char, :gsm7) { found.push_unique(char) }
+  }
+
+  found
+}
