@@ -14,7 +14,22 @@ pub type Parts = Int where 1 <= it <= 255
 // The sender's name, as the recipient sees it.
 pub type Label = Text where not it.is_empty(), "can't be empty"
 
-pub data Message { label: Label, alphabet: Alphabet, parts: Parts }
+// A message has parts in just the alphabets that it can be sent in.
+pub data Message { label: Label, gsm7_parts: Parts? = none, ucs2_parts: Parts? = none }
+
+pub fn Message.only_in(alphabet: Alphabet, take label: Label, parts: Parts) -> Message {
+  match alphabet {
+    :gsm7 => Message { label, gsm7_parts: parts }
+    :ucs2 => Message { label, ucs2_parts: parts }
+  }
+}
+
+pub fn Message.parts_in(self, alphabet: Alphabet) -> Parts? {
+  match alphabet {
+    :gsm7 => @gsm7_parts
+    :ucs2 => @ucs2_parts
+  }
+}
 
 // Written from the sizes in 3GPP TS 23.040, as a check on the table above.
 spec fn fits(length: Int, alphabet: Alphabet, parts: Int) -> Bool {

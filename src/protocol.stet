@@ -3,14 +3,17 @@ import json { Json }
 import ./directory { Directory }
 import ./messages { Alphabet, Label, Message, Parts }
 import ./numbers { Number }
-import ./routes { Offer }
+import ./routes { Offer, Price, RouteName }
 
 pub const max_datagram_size = 65_507  // The most that UDP carries over IPv4.
 const max_id_size = 256
 
-data Request { number: Number, message: Message }
+data Request { number: Number, message: Message, parts: Parts }
 
 type Refusal = bad_number | bad_label | bad_length | bad_alphabet | too_long | unknown_number
+
+// A request by length has one alphabet, so its offers don't repeat that or the parts.
+data BriefOffer { route: RouteName, price: Price, total: Int }
 
 // A reply has no `id`, so it can't be taken for a request. Otherwise one forged datagram could set
 // two servers answering each other forever.
@@ -19,7 +22,7 @@ data Answered is Json {
   number: Text,
   carrier: Text,
   parts: Parts,
-  routes: List<Offer>,
+  routes: List<BriefOffer>,
 }
 
 data Refused is Json { reply_to: Text, error: Refusal }
@@ -81,8 +84,11 @@ fn read_request(fields: json.Node) -> Request fails Refusal {
     succeeds
       and result.number == numbers.normalize(sent_number)
       and result.message.label == sent_label
-      and result.message.alphabet == sent_alphabet
-      and result.message.parts == messages.billable_parts(sent_length, sent_alphabet)
+      and result.parts == messages.billable_parts(sent_length, sent_alphabet)
+      and result.message.parts_in(sent_alphabet) == result.parts
+      and every other: Alphabet {
+        other == sent_alphabet or result.message.parts_in(other) is none
+      }
   }
 
   typed = fields.at("number").as_text() else fail :bad_number
@@ -94,7 +100,7 @@ fn read_request(fields: json.Node) -> Request fails Refusal {
   alphabet_name = fields.at("alphabet").as_text() else fail :bad_alphabet
   alphabet = Alphabet.from_name(alphabet_name) else fail :bad_alphabet
   parts = messages.billable_parts(length, alphabet) else fail :too_long
-  Request { number, message: Message { label, alphabet, parts } }
+  Request { number, message: Message.only_in(alphabet, label, parts), parts }
 }
 
 fn answer(directory: Directory, id: Str, request: Request, now: Moment) -> Answered fails Refusal {
@@ -102,25 +108,34 @@ fn answer(directory: Directory, id: Str, request: Request, now: Moment) -> Answe
 
   // **Answers.** The routes are for the carrier that's named, and for the request's own message.
   claim if current is some(named) {
+    offers = directory.routes.offers(named, request.message)
     succeeds
       and result.reply_to == id
       and result.number == "+254" + request.number
       and result.carrier == named
-      and result.parts == request.message.parts
-      and result.routes == directory.routes.offers(named, request.message)
+      and result.parts == request.parts
+      and result.routes.size == offers.size
+      and every i, offer in offers {
+        result.routes[i]
+          == BriefOffer { route: offer.route, price: offer.price, total: offer.total }
+      }
   } else {
     fails :unknown_number
   }
 
-  Request { number, message } = request
+  Request { number, message, parts } = request
   carrier = directory.carriers.carrier_at(number, now) else fail :unknown_number
   Answered {
     reply_to: id,
     number: numbers.international(number),
     carrier,
-    parts: message.parts,
-    routes: directory.routes.offers(carrier, message),
+    parts,
+    routes: directory.routes.offers(carrier, message).map(brief),
   }
+}
+
+fn brief(offer: Offer) -> BriefOffer {
+  BriefOffer { route: offer.route, price: offer.price, total: offer.total }
 }
 
 // Two requests that differ just in how the number is spelled get the same reply, byte for byte.

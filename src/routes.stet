@@ -3,7 +3,7 @@ must only panic explicitly
 
 import json { Json }
 import ./carriers { Carrier }
-import ./messages { Alphabet, Label, Message }
+import ./messages { Alphabet, Label, Message, Parts }
 
 // With these limits, all of a carrier's routes fit in one datagram.
 pub const max_per_carrier = 128
@@ -20,7 +20,7 @@ pub data Route {
   labels: Set<Text> = Set(),
 }
 
-pub data Offer { route: RouteName, price: Price, total: Int }
+pub data Offer { route: RouteName, alphabet: Alphabet, parts: Parts, price: Price, total: Int }
 pub Offer is Json
 
 pub type Routes { by_carrier: Map<Text, List<Route>> = Map() }
@@ -82,39 +82,48 @@ pub fn Routes.register(edit self, carrier: Carrier, name: RouteName, label: Labe
   true
 }
 
-// Routes with the same price are in order of name, so the order of the rows never matters.
+spec fn Route.carries_in(self, message: Message, alphabet: Alphabet) -> Bool {
+  @labels.has(message.label) and @alphabets.has(alphabet) and message.parts_in(alphabet) is not none
+}
+
+spec fn Route.carries(self, message: Message) -> Bool {
+  @carries_in(message, :gsm7) or @carries_in(message, :ucs2)
+}
+
+// Routes with the same total are in order of name, so the order of the rows never matters.
 pub fn Routes.offers(self, carrier: Carrier, message: Message) -> List<Offer> {
   spec listed = @listed(carrier)
 
   // **Only able routes.** Each offer is for a route to this carrier that has the message's label
-  // and alphabet, at exactly that route's price for each part.
+  // and one of its alphabets, which is GSM-7 if it can be. It's at exactly that route's price for
+  // each part in that alphabet.
   claim every offer in result {
     any route in listed {
       route.name == offer.route
         and route.price == offer.price
-        and route.labels.has(message.label)
-        and route.alphabets.has(message.alphabet)
+        and route.carries_in(message, offer.alphabet)
+        and (offer.alphabet is :gsm7) == route.carries_in(message, :gsm7)
     }
   }
 
-  claim every offer in result { offer.total == offer.price * message.parts }
+  claim every offer in result {
+    offer.parts == message.parts_in(offer.alphabet) and offer.total == offer.price * offer.parts
+  }
 
   // **Every able route once, cheapest first.**
   claim every route in listed {
-    if route.labels.has(message.label) and route.alphabets.has(message.alphabet) {
+    if route.carries(message) {
       any offer in result { offer.route == route.name and offer.price == route.price }
     }
   }
 
-  claim result.size == listed.count(
-    route => route.labels.has(message.label) and route.alphabets.has(message.alphabet)
-  )
-  claim every i in 1..result.size { result[i - 1].price <= result[i].price }
+  claim result.size == listed.count(route => route.carries(message))
+  claim every i in 1..result.size { result[i - 1].total <= result[i].total }
 
   // No route is offered twice, and a tie goes by name.
   claim result.all_distinct(offer => offer.route)
   claim every i in 1..result.size {
-    if result[i - 1].price == result[i].price { result[i - 1].route < result[i].route }
+    if result[i - 1].total == result[i].total { result[i - 1].route < result[i].route }
   }
 
   // A sender who takes the first offer couldn't have paid less.
@@ -123,11 +132,17 @@ pub fn Routes.offers(self, carrier: Carrier, message: Message) -> List<Offer> {
   routes = @by_carrier.get(carrier) else return []
   able = routes.filter_map(route => route.offer(message))
   prove able.all_distinct(offer => offer.route)
-  able.sorted_by(offer => (offer.price, offer.route[..]))
+  able.sorted_by(offer => (offer.total, offer.route[..]))
 }
 
 // Returns none if the route can't carry the message.
 fn Route.offer(self, message: Message) -> Offer? {
-  if not @labels.has(message.label) or not @alphabets.has(message.alphabet) { return none }
-  Offer { route: @name, price: @price, total: @price * message.parts }
+  if not @labels.has(message.label) { return none }
+  @offer_in(message, :gsm7) else @offer_in(message, :ucs2)
+}
+
+fn Route.offer_in(self, message: Message, alphabet: Alphabet) -> Offer? {
+  if not @alphabets.has(alphabet) { return none }
+  parts = try message.parts_in(alphabet)
+  Offer { route: @name, alphabet, parts, price: @price, total: @price * parts }
 }

@@ -15,7 +15,7 @@ fn sample() -> Routes {
 
 fn offered(carrier: Carrier, label: Label, alphabet: Alphabet) -> Text {
   sample()
-    .offers(carrier, Message { label, alphabet, parts: 3 })
+    .offers(carrier, Message.only_in(alphabet, label, 3))
     .map(offer => "{offer.route}={offer.total}")
     .join(" ")
 }
@@ -35,3 +35,12 @@ test "a label counts only as it's spelled, and for the carrier that it's registe
 }
 
 test "a carrier may have no routes" { expect offered("safaricom", "DUKA", :gsm7) == "" }
+
+test "each route uses GSM-7 if it can, and the lowest total is first whatever its price" {
+  var routes = sample()
+  expect routes.add("airtel", Route { name: "wide", price: 30, alphabets: [:ucs2] }) == :added
+  expect routes.register("airtel", "wide", "DUKA")
+  offers = routes.offers("airtel", Message { label: "DUKA", gsm7_parts: 1, ucs2_parts: 3 })
+  expect offers.map(offer => "{offer.route} {offer.alphabet.name} {offer.parts} {offer.total}")
+    == ["budget gsm7 1 35", "direct gsm7 1 90", "premium gsm7 1 90", "wide ucs2 3 90"]
+}
