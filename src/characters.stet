@@ -26,6 +26,10 @@ pub fn can_spell(char: Char, alphabet: Alphabet) -> Bool {
   }
 }
 
+pub fn can_spell_all(text: [Char], alphabet: Alphabet) -> Bool {
+  text.all(char => can_spell(char, alphabet))
+}
+
 // How many units a character takes in an alphabet that can spell it.
 pub fn units(char: Char, alphabet: Alphabet) -> Int {
   claim 1 <= result <= 2

@@ -1,16 +1,34 @@
 // A request is one datagram that holds a JSON object, and so is its reply.
 import json { Json }
+import ./characters
 import ./directory { Directory }
 import ./messages { Alphabet, Label, Message, Parts }
 import ./numbers { Number }
 import ./routes { Offer, Price, RouteName }
+import ./splits { Splits }
 
 pub const max_datagram_size = 65_507  // The most that UDP carries over IPv4.
 const max_id_size = 256
 
 data Request { number: Number, message: Message, parts: Parts }
 
-type Refusal = bad_number | bad_label | bad_length | bad_alphabet | too_long | unknown_number
+data TextRequest {
+  number: Number,
+  message: Message,
+  alphabet: Alphabet,
+  parts: Parts,
+  splits: Splits,
+  not_gsm7: List<Char>,
+}
+
+type Refusal =
+  | bad_number
+  | bad_label
+  | bad_length
+  | bad_text
+  | bad_alphabet
+  | too_long
+  | unknown_number
 
 // A request by length has one alphabet, so its offers don't repeat that or the parts.
 data BriefOffer { route: RouteName, price: Price, total: Int }
@@ -23,6 +41,17 @@ data Answered is Json {
   carrier: Text,
   parts: Parts,
   routes: List<BriefOffer>,
+}
+
+data TextAnswered is Json {
+  reply_to: Text,
+  number: Text,
+  carrier: Text,
+  alphabet: Alphabet,
+  parts: Parts,
+  splits: Splits,
+  not_gsm7: List<Char>,
+  routes: List<Offer>,
 }
 
 data Refused is Json { reply_to: Text, error: Refusal }
@@ -44,9 +73,23 @@ pub fn reply(directory: Directory, datagram: [u8], now: Moment) -> Text? {
   id = try fields.at("id").as_text()
   if id.size > max_id_size { return none }
 
-  json.encode(answer(directory, id, read_request(fields.root()), now)) catch error {
+  encode_answer(directory, id, fields.root(), now) catch error {
     json.encode(Refused { reply_to: id, error })
   }
+}
+
+fn encode_answer(directory: Directory, id: Str, fields: json.Node, now: Moment) -> Text
+    fails Refusal {
+  if is_text_request(fields) {
+    json.encode(answer_text(directory, id, read_text_request(fields), now))
+  } else {
+    json.encode(answer(directory, id, read_request(fields), now))
+  }
+}
+
+// A field that's null is still present.
+fn is_text_request(fields: json.Node) -> Bool {
+  fields.get("length") is none and fields.get("text") is not none
 }
 
 spec fn is_reply_to(
@@ -56,7 +99,13 @@ spec fn is_reply_to(
   fields: json.Node,
   now: Moment,
 ) -> Bool {
-  json.spells(text, answer(directory, id, read_request(fields), now)) catch error {
+  {
+    if fields.get("text") is not none and fields.get("length") is none {
+      json.spells(text, answer_text(directory, id, read_text_request(fields), now))
+    } else {
+      json.spells(text, answer(directory, id, read_request(fields), now))
+    }
+  } catch error {
     json.spells(text, Refused { reply_to: id, error })
   }
 }
@@ -91,16 +140,43 @@ fn read_request(fields: json.Node) -> Request fails Refusal {
       }
   }
 
-  typed = fields.at("number").as_text() else fail :bad_number
-  number = numbers.normalize(typed) else fail :bad_number
-  label_text = fields.at("label").as_text() else fail :bad_label
-  label = Label.of(label_text) else fail :bad_label
+  number = read_number(fields)
+  label = read_label(fields)
   length = fields.at("length").as_int() else fail :bad_length
   if length < 0 { fail :bad_length }
-  alphabet_name = fields.at("alphabet").as_text() else fail :bad_alphabet
-  alphabet = Alphabet.from_name(alphabet_name) else fail :bad_alphabet
+  alphabet = read_alphabet(fields)
   parts = messages.billable_parts(length, alphabet) else fail :too_long
   Request { number, message: Message.only_in(alphabet, label, parts), parts }
+}
+
+fn read_text_request(fields: json.Node) -> TextRequest fails Refusal {
+  number = read_number(fields)
+  label = read_label(fields)
+  text = fields.at("text").as_text()?.char_list() else fail :bad_text
+  only: Alphabet? = if fields.get("alphabet") is none { none } else { read_alphabet(fields) }
+  if only is some(chosen) and not characters.can_spell_all(text, chosen) { fail :bad_alphabet }
+
+  usable = splits.usable(text, only)
+  message = Message { label, gsm7_parts: usable.gsm7?.size, ucs2_parts: usable.ucs2?.size }
+  alphabet: Alphabet = if usable.gsm7 is not none { :gsm7 } else { :ucs2 }
+  parts = message.parts_in(alphabet) else fail :too_long
+  not_gsm7 = characters.not_gsm7(text)
+  TextRequest { number, message, alphabet, parts, splits: usable, not_gsm7 }
+}
+
+fn read_number(fields: json.Node) -> Number fails Refusal {
+  typed = fields.at("number").as_text() else fail :bad_number
+  numbers.normalize(typed) else fail :bad_number
+}
+
+fn read_label(fields: json.Node) -> Label fails Refusal {
+  text = fields.at("label").as_text() else fail :bad_label
+  Label.of(text) else fail :bad_label
+}
+
+fn read_alphabet(fields: json.Node) -> Alphabet fails Refusal {
+  name = fields.at("alphabet").as_text() else fail :bad_alphabet
+  Alphabet.from_name(name) else fail :bad_alphabet
 }
 
 fn answer(directory: Directory, id: Str, request: Request, now: Moment) -> Answered fails Refusal {
@@ -138,6 +214,21 @@ fn brief(offer: Offer) -> BriefOffer {
   BriefOffer { route: offer.route, price: offer.price, total: offer.total }
 }
 
+fn answer_text(directory: Directory, id: Str, request: TextRequest, now: Moment) -> TextAnswered
+    fails Refusal {
+  carrier = directory.carriers.carrier_at(request.number, now) else fail :unknown_number
+  TextAnswered {
+    reply_to: id,
+    number: numbers.international(request.number),
+    carrier,
+    alphabet: request.alphabet,
+    parts: request.parts,
+    splits: request.splits,
+    not_gsm7: request.not_gsm7,
+    routes: directory.routes.offers(carrier, request.message),
+  }
+}
+
 // Two requests that differ just in how the number is spelled get the same reply, byte for byte.
 pub proof fn spellings_get_one_reply(
   directory: Directory,
@@ -153,7 +244,14 @@ pub proof fn spellings_get_one_reply(
       and a.at("id").as_text() == b.at("id").as_text()
       and a.root().at("label").as_text() == b.root().at("label").as_text()
       and a.root().at("length").as_int() == b.root().at("length").as_int()
-      and a.root().at("alphabet").as_text() == b.root().at("alphabet").as_text() {
+      and a.root().at("alphabet").as_text() == b.root().at("alphabet").as_text()
+      and is_text_request(a.root()) == is_text_request(b.root())
+      and (not is_text_request(a.root()) or have_same_text_fields(a.root(), b.root())) {
     reply(directory, first, now) == reply(directory, second, now)
   }
+}
+
+spec fn have_same_text_fields(a: json.Node, b: json.Node) -> Bool {
+  a.at("text").as_text() == b.at("text").as_text()
+    and (a.get("alphabet") is none) == (b.get("alphabet") is none)
 }
