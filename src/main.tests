@@ -4,7 +4,7 @@ import server/scenarios {
   checkpoint, reload_config, remove_file, run_command, send_sigterm, start, udp_connect_to, wait,
   write_bytes, write_file,
 }
-import ./samples { Lookup }
+import ./samples { Lookup, TextLookup }
 
 with scenarios
 
@@ -40,6 +40,18 @@ test "a lookup gives the carrier, the parts and the routes, however the number i
     }
 
     expect look_up("0712") == `{"reply_to":"a","error":"bad_number"}`
+  })
+}
+
+test "a text isn't logged, whether it's answered, refused or unreadable" {
+  with_server(() => {
+    since = checkpoint()
+    text = "Your code is SIRI’4821"
+    expect send(json.encode(TextLookup { text })).contains(`"splits":{"ucs2":[22]}`)
+    expect send(json.encode(TextLookup { text, alphabet: "gsm7" })).contains("bad_alphabet")
+    expect send(json.encode(TextLookup { text }).trim_suffix("}")) == ""
+    wait(1m)
+    expect not since.was_logged("SIRI") and not since.output().contains("SIRI")
   })
 }
 

@@ -3,7 +3,7 @@
 import json
 import ./directory { Files }
 import ./protocol
-import ./samples { Lookup }
+import ./samples { Lookup, TextLookup }
 
 table Customer | digits: Str {
   amina        | "710000001"
@@ -184,4 +184,106 @@ test "every spelling gets the model's refusal" (
   faults: Set<Fault>,
 ) {
   expect_models_replies(world, question, faults)
+}
+
+// Each has its units in both alphabets, where 0 means that it can't be spelled.
+table Character | text: Str   | gsm7: Int | ucs2: Int {
+  plain         | "a"         | 1         | 1
+  accented      | "é"         | 1         | 1
+  backslash     | "\\"        | 2         | 1
+  euro          | "€"         | 2         | 1
+  curly         | "’"         | 0         | 1
+  emoji         | "\u{1f600}" | 0         | 2
+}
+
+// Gives each part the longest start of the remaining text that fits in it.
+fn cut(text: [Character], alphabet: Alphabet) -> List<Int>? {
+  (alone, joined) = if alphabet is :gsm7 { (160, 153) } else { (70, 67) }
+  var rest = text.map(each => if alphabet is :gsm7 { each.gsm7 } else { each.ucs2 })
+  if rest.has(0) { return none }
+  if rest.sum() <= alone { return [text.size] }
+
+  var sizes = List<Int>()
+  while not rest.is_empty() {
+    var size = min(rest.size, joined)
+    while rest[..size].sum() > joined { size -= 1 }
+    sizes.push(size)
+    rest.remove_range(0, size)
+  }
+
+  if sizes.size <= 255 { sizes } else { none }
+}
+
+// Runs of one character reach the ends of parts more often than single characters would.
+type RunLength = Int where 0 <= it <= 200
+
+data TextQuestion { label: Label, only: Alphabet?, runs: List<(Character, RunLength)>, now: Few }
+
+fn World.text_offers(self, to: Carrier, label: Label, splits: Map<Text, List<Int>>) -> List<Text> {
+  var offers = List<(Int, Text, Text)>()
+  for row in @routes {
+    if row.to != to or not row.labels.has(label) { continue }
+    alphabet = row.only?.name else if splits.has("gsm7") { "gsm7" } else { "ucs2" }
+    parts = splits.get(alphabet)?.size else continue
+    offer = json.object()
+      .put("route", row.route.name)
+      .put("alphabet", alphabet)
+      .put("parts", parts)
+      .put("price", row.price)
+      .put("total", row.price * parts)
+    offers.push((row.price * parts, row.route.name, offer.finish()))
+  }
+
+  offers.sorted().map(((_, _, offer)) => offer)
+}
+
+fn World.text_reply(self, customer: Customer, question: TextQuestion, text: [Character]) -> Text {
+  not_gsm7 = Set.of(text.filter(each => each.gsm7 == 0)).map(each => json.quote(each.text))
+  if question.only == :gsm7 and not not_gsm7.is_empty() { return refusal("bad_alphabet") }
+
+  var splits = Map<Text, List<Int>>()
+  for each in Alphabet.all {
+    if (question.only else each) == each and cut(text, each) is some(sizes) {
+      splits[each.name] = sizes
+    }
+  }
+
+  alphabet = if splits.has("gsm7") { "gsm7" } else { "ucs2" }
+  parts = splits.get(alphabet)?.size else return refusal("too_long")
+  carrier = @carrier(customer, question.now) else return refusal("unknown_number")
+  offers = @text_offers(carrier, question.label, splits)
+  "\{\"reply_to\":\"a\",\"number\":\"+254{customer.digits}\",\"carrier\":\"{carrier.name}\","
+    + "\"alphabet\":\"{alphabet}\",\"parts\":{parts},\"splits\":{json.encode(splits)},"
+    + "\"not_gsm7\":[{not_gsm7.join(",")}],\"routes\":[{offers.join(",")}]}"
+}
+
+// The longer ones leave a text just short of 255 parts, in UCS-2 and in GSM-7.
+table Preamble | size: Int {
+  empty        | 0
+  long         | 17_000
+  longest      | 38_900
+}
+
+test "a text gets the model's reply each time that it grows" (
+  generated: World,
+  question: TextQuestion,
+  customer: Customer,
+  spelling: Spelling,
+  preamble: Preamble,
+) {
+  world = generated.without_conflicts()
+  loaded = directory.parse(world.files())
+  var text = List.filled(preamble.size, Character.plain)
+  for (character, count) in question.runs {
+    text.grow_by(count, character)
+    lookup = TextLookup {
+      number: "{spelling.lead_in}{customer.digits}",
+      label: question.label.name,
+      text: text.map(each => each.text).join(""),
+      alphabet: question.only?.name,
+    }
+
+    expect protocol.reply(loaded, json.encode(lookup), Moment.from_seconds(question.now))
+      == world.text_reply(customer, question, text)
+  }
 }

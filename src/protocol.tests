@@ -1,5 +1,5 @@
 import ./directory
-import ./samples { Lookup }
+import ./samples { Lookup, TextLookup }
 
 // Returns the reply to a valid request in which one field's JSON is replaced, or left out if none.
 fn reply_with(field: Str, value: Str?) -> Text? {
@@ -77,7 +77,7 @@ test "an unknown field is ignored" {
 // JSON writes each of these control characters as six bytes.
 fn widest(size: Size) -> Text { "\u{1}".repeat(size) }
 
-test "the largest reply fits in a datagram, and one more route is refused" {
+fn widest_files() -> directory.Files {
   carrier = widest(64)
   var files = samples.files()
   files.prefixes += "079,{carrier}\n"
@@ -87,12 +87,33 @@ test "the largest reply fits in a datagram, and one more route is refused" {
     files.labels += "{name},{carrier},DUKA\n"
   }
 
+  files
+}
+
+test "the largest reply fits in a datagram, and one more route is refused" {
+  var files = widest_files()
   lookup = Lookup { id: widest(max_id_size), number: "0799000000", length: 39_015 }
   largest =
     reply(directory.parse(files), json.encode(lookup), Clock.now()) else panic("that's a request")
   expect largest.count(`"total":255000000000000}`) == routes.max_per_carrier
   expect largest.size <= max_datagram_size
 
-  files.routes += "extra,{carrier},1,gsm7\n"
+  files.routes += "extra,{widest(64)},1,gsm7\n"
   expect directory.parse(files) fails _
+}
+
+test "the largest replies to a text fit in a datagram" {
+  // These have the most parts, the longest two splits, and the longest `not_gsm7`.
+  (text, alphabets) = each(
+    ("a".repeat(39_015), "gsm7"),
+    ("[".repeat(17_085), "ucs2"),
+    ("\u{1}\u{2}\u{3}\u{4}\u{5}\u{6}\u{7}\u{e}\u{f}\u{10}" + "a".repeat(17_075), "ucs2"),
+  )
+  var files = widest_files()
+  files.routes = files.routes.replace(",gsm7\n", ",{alphabets}\n")
+  lookup = TextLookup { id: widest(max_id_size), number: "0799000000", text }
+  largest =
+    reply(directory.parse(files), json.encode(lookup), Clock.now()) else panic("that's a request")
+  expect largest.count(`"total":255000000000000}`) == routes.max_per_carrier
+  expect largest.size <= max_datagram_size
 }

@@ -44,3 +44,13 @@ pub data Lookup {
 }
 
 pub Lookup is Json
+
+pub data TextLookup {
+  id: Text = "a",
+  number: Text = "0712345678",
+  label: Text = "DUKA",
+  text: Text,
+  alphabet: Text? = none,
+}
+
+pub TextLookup is Json

@@ -21,6 +21,8 @@ data Request is Json {
   alphabet: Text = "gsm7",
 }
 
+data TextRequest is Json { id: Text, number: Text, label: Text = "DUKA", text: Text }
+
 data Offer { route: Text, price: Int, total: Int }
 data Reply is Json { reply_to: Text, carrier: Text, routes: List<Offer> }
 
@@ -39,7 +41,7 @@ fn save_transfers(folder: Path, carrier: Str) {
 fn save_data(folder: Path, price: Int) {
   var routes = "route,carrier,price,alphabets\n", labels = "route,carrier,label\n"
   for index in 0..route_count {
-    routes += "{index.zero_pad(64)},safaricom,{1000 - index},gsm7\n"
+    routes += "{index.zero_pad(64)},safaricom,{1000 - index},gsm7 ucs2\n"
     labels += "{index.zero_pad(64)},safaricom,DUKA\n"
   }
 
@@ -65,12 +67,16 @@ fn connect(port: net.Port) -> net.Socket {
   socket
 }
 
-fn ask(socket: net.Socket, request: Request) -> Reply {
-  if Udp.write(socket, json.encode(request)) is not :sent { panic("couldn't send") }
+fn exchange(socket: net.Socket, datagram: [u8]) -> List<u8> {
+  if Udp.write(socket, datagram) is not :sent { panic("couldn't send") }
   var bytes = List<u8>()
   received = tasks.limit_waits(20s, () => Udp.receive(socket, edit bytes, max_datagram_size))
   if received is not :ok(_, _) { panic("there was no reply") }
-  reply = json.decode<Reply>(bytes)
+  bytes
+}
+
+fn ask(socket: net.Socket, request: Request) -> Reply {
+  reply = json.decode<Reply>(exchange(socket, json.encode(request)))
   if reply.reply_to != request.id { panic("the reply is to another request") }
   reply
 }
@@ -80,6 +86,24 @@ fn check_largest_datagrams(port: net.Port) {
   request.number += " ".repeat(max_datagram_size - json.encode(request).size)
   totals = ask(connect(port), request).routes.map(offer => offer.total)
   if totals.size != route_count or not totals.is_sorted() { panic("wrong routes") }
+}
+
+fn check_largest_texts(port: net.Port) {
+  socket = connect(port)
+  var request = TextRequest { id: "text", number: nth_number(transfer_count), text: "" }
+  request.text = "a".repeat(max_datagram_size - json.encode(request).size)
+  if json.parse(exchange(socket, json.encode(request))).at("error").text() != "too_long" {
+    panic("a text that fills a datagram wasn't too long")
+  }
+
+  // Each of these fills 255 parts.
+  for (character, count) in [("a", 39_015), ("€", 19_380), ("’", 17_085), ("\u{1f600}", 8415)] {
+    request.text = character.repeat(count)
+    offers = json.decode<Reply>(exchange(socket, json.encode(request))).routes
+    if offers.count(offer => offer.total == 255 * offer.price) != route_count {
+      panic("wrong routes for a text")
+    }
+  }
 }
 
 // What a transferred number gets from one load of the data.
@@ -123,6 +147,7 @@ fn check_large_data(port: net.Port) {
   server = start_server(port)
 
   check_largest_datagrams(port)
+  check_largest_texts(port)
 
   original = Terms { carrier: "airtel", prices: [10] }
   edited = Terms { carrier: "telkom", prices: [10] }
