@@ -42,12 +42,23 @@ pub fn units(char: Char, alphabet: Alphabet) -> Int {
   if is_wide { 2 } else { 1 }
 }
 
+// Keeps just the first appearance of each character.
+spec fn distinct(chars: [Char]) -> [Char] {
+  last = chars.last() else return []
+  earlier = distinct(chars[..chars.size - 1])
+  if earlier.has(last) { earlier } else { earlier + [last] }
+}
+
 // Returns the first ten different characters that GSM-7 can't spell, in order of appearance.
 pub fn not_gsm7(text: [Char]) -> List<Char> {
+  claim result == distinct(text.filter(char => not can_spell(char, :gsm7))).first_items(10)
+
   var found = List<Char>()
-  for char in text {
-    if found.size == max_reported { break }
-    if not can_spell(char, :gsm7) { found.push_unique(char) }
+  for at, char in text {
+    invariant found
+      == distinct(text[..at].filter(each => not can_spell(each, :gsm7))).first_items(10)
+
+    if found.size < max_reported and not can_spell(char, :gsm7) { found.push_unique(char) }
   }
 
   found

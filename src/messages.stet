@@ -32,7 +32,7 @@ pub fn Message.parts_in(self, alphabet: Alphabet) -> Parts? {
 }
 
 // Written from the sizes in 3GPP TS 23.040, as a check on the table above.
-spec fn fits(length: Int, alphabet: Alphabet, parts: Int) -> Bool {
+pub spec fn fits(length: Int, alphabet: Alphabet, parts: Int) -> Bool {
   unit_bits = if alphabet is :gsm7 { 7 } else { 16 }
   header_bytes = if parts == 1 { 0 } else { 6 }
   length <= parts * ((140 - header_bytes) * 8 / unit_bits)

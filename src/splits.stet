@@ -10,6 +10,51 @@ pub type Split = List<Int> where 1 <= it.size <= 255
 // A text has a split in just the alphabets that are usable for it.
 pub data Splits { gsm7: Split?, ucs2: Split? }
 
+spec fn length(text: [Char], alphabet: Alphabet) -> Int { text.sum(char => units(char, alphabet)) }
+
+// How many characters come before a part.
+spec fn start_of(sizes: [Int], part: Int) -> Int { sizes.first_items(max(part, 0)).sum() }
+
+// The units in the text's first `count` characters.
+spec fn units_before(text: [Char], alphabet: Alphabet, count: Int) -> Int {
+  length(text.first_items(max(count, 0)), alphabet)
+}
+
+spec fn part_length(text: [Char], alphabet: Alphabet, sizes: [Int], part: Int) -> Int {
+  units_before(text, alphabet, start_of(sizes, part + 1))
+    - units_before(text, alphabet, start_of(sizes, part))
+}
+
+// Written from the ticket's sizes, as a check on Alphabet's table.
+spec fn room(alphabet: Alphabet, parts: Int) -> Int {
+  match alphabet {
+    :gsm7 => if parts == 1 { 160 } else { 153 }
+    :ucs2 => if parts == 1 { 70 } else { 67 }
+  }
+}
+
+// Whether cutting the text into parts of these sizes uses each character once, and every part fits.
+pub spec fn is_cut(text: [Char], alphabet: Alphabet, sizes: [Int]) -> Bool {
+  sizes.size >= 1
+    and sizes.all(size => size >= 0)
+    and sizes.sum() == text.size
+    and every part in 0..sizes.size {
+      part_length(text, alphabet, sizes, part) <= room(alphabet, sizes.size)
+    }
+}
+
+// Whether one of several parts has no room for the character that follows it.
+spec fn is_full(text: [Char], alphabet: Alphabet, sizes: [Int], part: Int) -> Bool {
+  units_before(text, alphabet, start_of(sizes, part + 1) + 1)
+      - units_before(text, alphabet, start_of(sizes, part))
+    > room(alphabet, 2)
+}
+
+pub spec fn is_filled_cut(text: [Char], alphabet: Alphabet, sizes: [Int]) -> Bool {
+  is_cut(text, alphabet, sizes)
+    and every part in 0..sizes.size - 1 { is_full(text, alphabet, sizes, part) }
+}
+
 // If `only` is none, either alphabet is allowed.
 pub fn usable(text: [Char], only: Alphabet?) -> Splits {
   Splits {
@@ -20,15 +65,32 @@ pub fn usable(text: [Char], only: Alphabet?) -> Splits {
 
 // Returns none unless the alphabet spells the text in at most 255 parts.
 pub fn split(text: [Char], alphabet: Alphabet) -> Split? {
+  // **Cuts.** Every character is in one part, every part fits, and each is filled in turn.
+  claim if result is some(sizes) {
+    can_spell_all(text, alphabet) and is_filled_cut(text, alphabet, sizes)
+  }
+
   if not can_spell_all(text, alphabet) { return none }
-  if text.sum(char => units(char, alphabet)) <= alphabet.single_part_length { return [text.size] }
   Split.of(fill_parts(text, alphabet))
 }
 
-// Fills each of several parts as far as it goes, and never divides a character.
+// Fills each part in turn as far as it goes, and never divides a character.
 fn fill_parts(text: [Char], alphabet: Alphabet) -> List<Int> {
+  claim is_filled_cut(text, alphabet, result)
+  claim result.size == 1 or length(text, alphabet) > room(alphabet, 1)
+
+  if text.sum(char => units(char, alphabet)) <= alphabet.single_part_length { return [text.size] }
+
   var sizes = List<Int>(), start = 0, used = 0
   for at, char in text {
+    invariant 0 <= start <= at and start == sizes.sum() and sizes.all(size => size >= 0)
+    invariant used == units_before(text, alphabet, at) - units_before(text, alphabet, start)
+    invariant 0 <= used <= room(alphabet, 2)
+    invariant every part in 0..sizes.size {
+      part_length(text, alphabet, sizes, part) <= room(alphabet, 2)
+        and is_full(text, alphabet, sizes, part)
+    }
+
     needed = units(char, alphabet)
     if used + needed > alphabet.joined_part_length {
       sizes.push(at - start)
@@ -41,4 +103,99 @@ fn fill_parts(text: [Char], alphabet: Alphabet) -> List<Int> {
 
   sizes.push(text.size - start)
   sizes
+}
+
+// **Fewest parts.** However else a sender could cut the text, it's quoted at no more parts, so it's
+// never refused if 255 would do.
+pub proof fn no_fewer_parts_would_do(text: [Char], alphabet: Alphabet, other: [Int]) {
+  require is_cut(text, alphabet, other)
+  claim if can_spell_all(text, alphabet) and other.size <= 255 {
+    split(text, alphabet) is some(sizes) and sizes.size <= other.size
+  }
+
+  filled_is_fewest(text, alphabet, fill_parts(text, alphabet), other)
+}
+
+proof fn filled_is_fewest(text: [Char], alphabet: Alphabet, filled: [Int], other: [Int]) {
+  require is_filled_cut(text, alphabet, filled), is_cut(text, alphabet, other)
+  require filled.size == 1 or length(text, alphabet) > room(alphabet, 1)
+  claim filled.size <= other.size
+
+  if 1 < other.size < filled.size {
+    filled_stays_ahead(text, alphabet, filled, other, other.size)
+    prove is_full(text, alphabet, filled, other.size - 1)
+  }
+
+  prove other.size > 1 or part_length(text, alphabet, other, 0) == length(text, alphabet)
+}
+
+proof fn filled_stays_ahead(
+  text: [Char],
+  alphabet: Alphabet,
+  filled: [Int],
+  other: [Int],
+  part: Int,
+) {
+  require is_filled_cut(text, alphabet, filled), is_cut(text, alphabet, other)
+  require 0 <= part <= other.size, 1 < other.size < filled.size
+  claim start_of(other, part) <= start_of(filled, part)
+
+  if part == 0 { return }
+  filled_stays_ahead(text, alphabet, filled, other, part - 1)
+  prove is_full(text, alphabet, filled, part - 1)
+  prove part_length(text, alphabet, other, part - 1) <= room(alphabet, 2)
+  units_only_grow(text, alphabet, start_of(other, part - 1), start_of(filled, part - 1))
+  units_only_grow(text, alphabet, start_of(filled, part) + 1, start_of(other, part))
+}
+
+proof fn units_only_grow(text: [Char], alphabet: Alphabet, fewer: Int, more: Int) {
+  claim if fewer <= more {
+    units_before(text, alphabet, fewer) <= units_before(text, alphabet, more)
+  }
+}
+
+// **No under-billing.** A text is never quoted fewer parts than its length would be.
+pub proof fn never_below_its_length(text: [Char], alphabet: Alphabet, sent_length: Size) {
+  require sent_length == length(text, alphabet)
+  claim if split(text, alphabet) is some(sizes) {
+    messages.billable_parts(sent_length, alphabet) is some(parts) and parts <= sizes.size
+  }
+
+  sizes = split(text, alphabet) else return
+  parts_hold_at_most(text, alphabet, sizes, sizes.size)
+  prove messages.fits(sent_length, alphabet, sizes.size)
+}
+
+proof fn parts_hold_at_most(text: [Char], alphabet: Alphabet, sizes: [Int], parts: Int) {
+  require is_cut(text, alphabet, sizes), 0 <= parts <= sizes.size
+  claim units_before(text, alphabet, start_of(sizes, parts)) <= parts * room(alphabet, sizes.size)
+
+  if parts == 0 { return }
+  parts_hold_at_most(text, alphabet, sizes, parts - 1)
+  prove part_length(text, alphabet, sizes, parts - 1) <= room(alphabet, sizes.size)
+}
+
+// **No over-billing.** A route that has both alphabets uses GSM-7, which never takes more parts.
+pub proof fn gsm7_never_costs_more(text: [Char]) {
+  claim if can_spell_all(text, :gsm7) and split(text, :ucs2) is some(ucs2) {
+    split(text, :gsm7) is some(gsm7) and gsm7.size <= ucs2.size
+  }
+
+  sizes = split(text, :ucs2) else return
+  prove every part in 0..sizes.size {
+    part_length(text, :gsm7, sizes, part) <= 2 * part_length(text, :ucs2, sizes, part)
+  } by {
+    gsm7_is_at_most_double(text, start_of(sizes, part), start_of(sizes, part + 1))
+  }
+
+  no_fewer_parts_would_do(text, :gsm7, sizes)
+}
+
+proof fn gsm7_is_at_most_double(text: [Char], start: Int, end: Int) {
+  require start <= end
+  decreases end - start
+  claim units_before(text, :gsm7, end) - units_before(text, :gsm7, start)
+    <= 2 * (units_before(text, :ucs2, end) - units_before(text, :ucs2, start))
+
+  if start < end { gsm7_is_at_most_double(text, start, end - 1) }
 }
