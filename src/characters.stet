@@ -27,6 +27,8 @@ pub fn can_spell(char: Char, alphabet: Alphabet) -> Bool {
 }
 
 pub fn can_spell_all(text: [Char], alphabet: Alphabet) -> Bool {
+  claim result == every char in text { can_spell(char, alphabet) }
+
   text.all(char => can_spell(char, alphabet))
 }
 

@@ -44,6 +44,10 @@ fn answer(socket: net.Socket, datagram: Datagram) {
 
   claim Udp.reply.calls.size == Int(protocol.reply returned some(_))
 
+  // **Privacy.** A request may hold a message's text, which is never logged.
+  claim never uses Log
+  claim never uses Console
+
   reply = protocol.reply(Live.get().value, datagram.bytes, Clock.now()) else return
 
   // A lookup changes nothing, so a sender whose reply is lost just asks again.

@@ -150,6 +150,39 @@ fn read_request(fields: json.Node) -> Request fails Refusal {
 }
 
 fn read_text_request(fields: json.Node) -> TextRequest fails Refusal {
+  spec sent_number = fields.at("number").as_text() else ""
+  spec sent_label = fields.at("label").as_text() else ""
+  spec sent_text = (fields.at("text").as_text() else "").char_list()
+  spec allows_gsm7 = fields.get("alphabet") is none or fields.at("alphabet").as_text() == "gsm7"
+  spec allows_ucs2 = fields.get("alphabet") is none or fields.at("alphabet").as_text() == "ucs2"
+  spec gsm7 = if allows_gsm7 { splits.split(sent_text, :gsm7) } else { none }
+  spec ucs2 = if allows_ucs2 { splits.split(sent_text, :ucs2) } else { none }
+
+  // **Refusals.** The first fault in README.md's table is named. With none, the message has parts
+  // in just the usable alphabets, and as many as its splits do.
+  claim if numbers.normalize(sent_number) is none {
+    fails :bad_number
+  } else if sent_label == "" {
+    fails :bad_label
+  } else if fields.at("text").as_text() is none {
+    fails :bad_text
+  } else if not (allows_ucs2 or allows_gsm7 and characters.can_spell_all(sent_text, :gsm7)) {
+    fails :bad_alphabet
+  } else if gsm7 is none and ucs2 is none {
+    fails :too_long
+  } else {
+    succeeds
+      and result.number == numbers.normalize(sent_number)
+      and result.message.label == sent_label
+      and result.message.parts_in(:gsm7) == gsm7?.size
+      and result.message.parts_in(:ucs2) == ucs2?.size
+      and (result.alphabet is :gsm7) == (gsm7 is not none)
+      and result.parts == (gsm7 else ucs2)?.size
+      and result.splits.gsm7 == gsm7
+      and result.splits.ucs2 == ucs2
+      and result.not_gsm7 == characters.not_gsm7(sent_text)
+  }
+
   number = read_number(fields)
   label = read_label(fields)
   text = fields.at("text").as_text()?.char_list() else fail :bad_text
@@ -216,6 +249,21 @@ fn brief(offer: Offer) -> BriefOffer {
 
 fn answer_text(directory: Directory, id: Str, request: TextRequest, now: Moment) -> TextAnswered
     fails Refusal {
+  // **Answers.** The routes are for the carrier that's named, and for the request's own text.
+  claim if directory.carriers.carrier_at(request.number, now) is some(named) {
+    succeeds
+      and result.reply_to == id
+      and result.number == "+254" + request.number
+      and result.carrier == named
+      and result.alphabet == request.alphabet
+      and result.parts == request.parts
+      and result.splits == request.splits
+      and result.not_gsm7 == request.not_gsm7
+      and result.routes == directory.routes.offers(named, request.message)
+  } else {
+    fails :unknown_number
+  }
+
   carrier = directory.carriers.carrier_at(request.number, now) else fail :unknown_number
   TextAnswered {
     reply_to: id,

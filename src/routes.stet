@@ -130,9 +130,10 @@ pub fn Routes.offers(self, carrier: Carrier, message: Message) -> List<Offer> {
   claim every offer in result { result[0].total <= offer.total }
 
   routes = @by_carrier.get(carrier) else return []
-  able = routes.filter_map(route => route.offer(message))
+  var able = routes.filter_map(route => route.offer(message))
   prove able.all_distinct(offer => offer.route)
-  able.sorted_by(offer => (offer.total, offer.route[..]))
+  able.sort_by(offer => (offer.total, offer.route[..]))
+  able
 }
 
 // Returns none if the route can't carry the message.
