@@ -123,12 +123,15 @@ proof fn filled_is_fewest(text: [Char], alphabet: Alphabet, filled: [Int], other
 
   if 1 < other.size < filled.size {
     filled_stays_ahead(text, alphabet, filled, other, other.size)
+
+    // So this part would reach the text's end. But it's full, which means that a character follows.
     prove is_full(text, alphabet, filled, other.size - 1)
   }
 
   prove other.size > 1 or part_length(text, alphabet, other, 0) == length(text, alphabet)
 }
 
+// After any number of parts, filling each in turn has got at least as far as any other cut.
 proof fn filled_stays_ahead(
   text: [Char],
   alphabet: Alphabet,
@@ -142,8 +145,6 @@ proof fn filled_stays_ahead(
 
   if part == 0 { return }
   filled_stays_ahead(text, alphabet, filled, other, part - 1)
-  prove is_full(text, alphabet, filled, part - 1)
-  prove part_length(text, alphabet, other, part - 1) <= room(alphabet, 2)
   units_only_grow(text, alphabet, start_of(other, part - 1), start_of(filled, part - 1))
   units_only_grow(text, alphabet, start_of(filled, part) + 1, start_of(other, part))
 }
@@ -163,7 +164,6 @@ pub proof fn never_below_its_length(text: [Char], alphabet: Alphabet, sent_lengt
 
   sizes = split(text, alphabet) else return
   parts_hold_at_most(text, alphabet, sizes, sizes.size)
-  prove messages.fits(sent_length, alphabet, sizes.size)
 }
 
 proof fn parts_hold_at_most(text: [Char], alphabet: Alphabet, sizes: [Int], parts: Int) {
@@ -172,7 +172,6 @@ proof fn parts_hold_at_most(text: [Char], alphabet: Alphabet, sizes: [Int], part
 
   if parts == 0 { return }
   parts_hold_at_most(text, alphabet, sizes, parts - 1)
-  prove part_length(text, alphabet, sizes, parts - 1) <= room(alphabet, sizes.size)
 }
 
 // **No over-billing.** A route that has both alphabets uses GSM-7, which never takes more parts.
