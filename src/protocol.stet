@@ -239,12 +239,19 @@ fn answer(directory: Directory, id: Str, request: Request, now: Moment) -> Answe
     number: numbers.international(number),
     carrier,
     parts,
-    routes: directory.routes.offers(carrier, message).map(brief),
+    routes: brief(directory.routes.offers(carrier, message)),
   }
 }
 
-fn brief(offer: Offer) -> BriefOffer {
-  BriefOffer { route: offer.route, price: offer.price, total: offer.total }
+// This moves each route's name, which `map` would copy.
+fn brief(take offers: List<Offer>) -> List<BriefOffer> {
+  var briefs = List<BriefOffer>()
+  briefs.reserve(offers.size)
+  for offer in take offers {
+    briefs.push(BriefOffer { route: offer.route, price: offer.price, total: offer.total })
+  }
+
+  briefs
 }
 
 fn answer_text(directory: Directory, id: Str, request: TextRequest, now: Moment) -> TextAnswered
