@@ -1,6 +1,6 @@
 # Text message route lookup
 
-A UDP server for a Kenyan messaging gateway. Give it a number as it was typed, a sender label, and a message's length and alphabet. It replies with the number's current carrier, the billable parts, and the routes that can carry the message, cheapest first.
+A UDP server for a Kenyan messaging gateway. Give it a number as it was typed, a sender label, and either a message's text or its length and alphabet. It replies with the number's current carrier, the billable parts, and the routes that can carry the message, cheapest first.
 
     stet build
     tmp/main --listen 127.0.0.1:9000 --data example
@@ -18,19 +18,20 @@ That number has a Safaricom prefix, but in the made-up data in example/ it has m
 **Listen only on a private network.** There's no sign-in, and a reply can be much larger than its request, so a forged sender's address could be used to flood someone.
 
 ## The protocol
-A request is one datagram that holds a JSON object. It needs all five fields, and any others are ignored.
+A request is one datagram that holds a JSON object. One that has a `text` and no `length` field is quoted by its text. Any other is quoted by length, and its `text` is ignored. So are unknown fields. A field that's `null` counts as present.
 
 | Field | Value |
 |-|-|
 | `id` | A string of up to 256 bytes, which comes back as `reply_to` |
 | `number` | A string with a Kenyan mobile number: nine digits that begin with 7 or 1, alone or after `0`, `254`, `+254`, `00254` or `000254`. `+254 (0)` works too. Spaces, dashes, dots and parentheses are ignored |
 | `label` | The sender label, spelled exactly as it was registered |
-| `alphabet` | `gsm7` or `ucs2` |
+| `text` | The message, as any JSON string, even an empty one. It's never logged |
+| `alphabet` | `gsm7` or `ucs2`. A length needs it. With a text it's optional, and rules out the other alphabet |
 | `length` | A JSON integer, so not `161.0`. Septets for `gsm7`, where `€` and the other extension characters count twice. 16-bit units for `ucs2`, where most emoji do |
 
 One part holds 160 septets or 70 units. In a longer message, each holds 153 or 67. A route's `price` is per part, and its `total` is for the message. If no route can carry the message, `routes` is empty.
 
-**A quote by length can fall short.** It counts every part as full, but a character that takes two units can't be divided between parts. So 153 euro signs are quoted as two parts, and take three.
+**A quote by length can fall short.** It counts every part as full, but a character that takes two units can't be divided between parts. So 153 euro signs are quoted as two parts, and take three. Send the text for an exact quote.
 
 **Beware of numbers from a spreadsheet.** Nine bare digits are accepted and dots are ignored, so `71234567.0`, which is a digit short, is taken for 0712 345 670.
 
@@ -38,11 +39,38 @@ A refusal looks like `{"reply_to":"1","error":"bad_number"}`.
 
 | Error | Meaning |
 |-|-|
-| `bad_number`, `bad_label`, `bad_length`, `bad_alphabet` | That field is missing or invalid |
-| `too_long` | The message needs more than the 255 parts that SMS allows |
+| `bad_number`, `bad_label`, `bad_length` | That field is missing or invalid |
+| `bad_text` | The text isn't a string |
+| `bad_alphabet` | The alphabet is invalid, can't spell the text, or is missing from a request by length |
+| `too_long` | The message needs more than the 255 parts that SMS allows, in each allowed alphabet that can spell it |
 | `unknown_number` | The number has no prefix, and no transfer that's in effect |
 
 A datagram that isn't a JSON object with a valid `id` gets no reply, and nor does one in which an object repeats a name. A lookup changes nothing, so if a reply is lost, ask again.
+
+### Quoting a text
+
+    {"id":"2","number":"0712 345 678","label":"DUKA","text":"It’s open"}
+
+That curly apostrophe rules out GSM-7, and with it the budget route:
+
+    {"reply_to":"2","number":"+254712345678","carrier":"airtel","alphabet":"ucs2","parts":1,"splits":{"ucs2":[9]},"not_gsm7":["’"],"routes":[{"route":"direct","alphabet":"ucs2","parts":1,"price":60,"total":60}]}
+
+A character is one Unicode code point, and half a surrogate pair is U+FFFD. Nothing is trimmed, replaced or combined.
+- In `gsm7`, form feed and `^{}\[~]|€` take two units each. These take one: line feed, carriage return, the rest of U+0020 to U+007E except the backtick, and `£¥èéùìòÇØøÅåΔΦΓΛΩΠΨΣΘΞÆæßÉ¤¡ÄÖÑÜ§¿äöñüà`. It spells nothing else.
+- `ucs2` spells everything. A character above U+FFFF takes two units, and any other takes one.
+
+Each part is filled in turn as far as it goes, and a character is never divided. An alphabet is *usable* if the request allows it, and it spells the text in at most 255 parts.
+
+| In the reply | Value |
+|-|-|
+| `alphabet`, `parts` | `gsm7` if that's usable, or else `ucs2`, and the parts that it takes |
+| `splits` | For each usable alphabet, how many characters go in each part. An empty text is `[0]` |
+| `not_gsm7` | The first ten different characters that `gsm7` can't spell, in order of appearance |
+| `routes` | Each route that has the label and a usable alphabet, by `total` and then by name. One that has two uses `gsm7` |
+
+Each offer has its own `alphabet` and `parts`, which may differ from the reply's. So cut the text by the split for your chosen offer's alphabet.
+
+**A text that's too large for a datagram has to be quoted by length.** The whole request has to fit in 65,507 bytes, counting JSON's escapes.
 
 ## The data
 The `--data` folder has four CSV files, in UTF-8. Each needs its header, even if it has no rows.
@@ -69,13 +97,23 @@ With a million transfers, it started in 0.6 s and answered about 70,000 lookups 
 
 **Carriers, parts and routes**
 - A number's carrier is that of its latest transfer in effect, from that very instant. If it has none, the longest prefix decides. A number never goes to two carriers at one instant, and adding a transfer moves no other number.
-- A message is billed as the fewest parts that hold its length, and is too long only if 255 don't.
-- The routes that are offered for a carrier are just those that have the message's label and alphabet, each once. They're in order of price and then of name, and each total is exactly the route's price times the parts.
+- A message that's quoted by length is billed as the fewest parts that hold its length, and is too long only if 255 don't.
+- The routes that are offered for a carrier are just those that have the message's label and a usable alphabet, each once, and in `gsm7` if they can be. They're in order of total and then of name, so none costs less than the first. Each total is exactly the route's price times the parts in its alphabet.
+
+**Texts**
+- If a text is cut as its split says, every character is in exactly one part, every part fits, and no part but the last has room for the next character. No other cut has fewer parts.
+- An allowed alphabet has a split just if it spells every character and 255 parts can hold them.
+- A text is never quoted fewer parts than its length would be in the same alphabet.
+- If `gsm7` spells a text, it never takes more parts than `ucs2`.
+- `not_gsm7` has just the first ten different characters that `gsm7` can't spell, in order.
+
+These take as given which characters an alphabet spells, and which take two units. That's only tested, though on every code point.
 
 **Requests and replies**
 - A JSON object with a valid `id` and no repeated name gets one reply, which is sent to its sender. Nothing else gets one.
 - A refusal names the first fault in the table of errors, and a request with no fault is answered.
-- An answer's JSON has the request's id, number and parts, the number's current carrier, and that carrier's routes for the request's label, alphabet and parts.
+- An answer's JSON has the request's id, number and parts, the number's current carrier, and that carrier's routes for the request's label, alphabets and parts. An answer to a text also has that text's own alphabet, splits and `not_gsm7`.
+- Answering a request logs nothing.
 - Requests that differ just in how the number is spelled get the same reply, byte for byte, from the same data at the same time.
 - All of a reply is worked out from one load of the data, and one reading of the clock.
 
@@ -88,7 +126,8 @@ With a million transfers, it started in 0.6 s and answered about 70,000 lookups 
 The proofs start from the cells of a row and the fields of a request, and end when a reply is handed to the socket. They rely on Stet's libraries to read CSV, JSON and times.
 
 ## What's only tested
-- That every row of the four files reaches the proved code, and that a bad one refuses them all. Generated lookups compare the whole path, from CSV text to a reply's exact bytes, with a plain model that has overlapping prefixes and requests with several faults.
+- That every row of the four files reaches the proved code, and that a bad one refuses them all. Generated lookups compare the whole path, from CSV text to a reply's exact bytes, with a plain model that has overlapping prefixes, requests with several faults, and texts on both sides of 255 parts.
+- How surrogates in a text are read.
 - The names of a reply's fields, and which punctuation beyond ASCII is ignored.
 - Receiving datagrams, carrying on after noise, and that the largest reply fits in a datagram.
 - That a load's four files come from one folder. Simulations swap the `--data` link, and swap it back, all through startup and a reload, and check that the server ends up on the link's folder. Others swap it among senders, and a script swaps it under load in the built server, with a million transfers.
