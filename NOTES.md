@@ -1,7 +1,7 @@
 # Notes
 
 ## Open questions
-None.
+- **Is keeping words whole worth an extra billed part?** Cutting between words can take more parts, which rules 5 and 7 forbid, and the ticket that asked for it doesn't lift them. Three words of 100 letters, with a space between each and the next, would be `gsm7` [101,101,100], where [153,149] does. So for now such a text has all of its parts filled, and a code or a link in it can still arrive in halves. Allowing the extra part would raise those bills, and make some texts `too_long` that fit now.
 
 ## Rules that must always hold
 1. Local and international spellings of a number get the same answer, and no digit is ever dropped or made up to get a number.
@@ -14,8 +14,12 @@ None.
 8. I'm offered just the routes that can carry my text unchanged, and none costs less in all than the first.
 9. A text is never quoted fewer parts than its length would be in the same alphabet.
 10. My text is never logged.
+11. A part, other than the last, ends before it's full only to keep a word whole.
+12. Keeping words whole changes nothing in the reply to a text that has no gap, or to a request by length.
 
 ## Other rules
+- A cut that would fall inside a word moves back to the word's start, unless the word has more units than one of several parts holds. Only a gap ends a word: a space, a line feed or a carriage return.
+- If moving the cuts would take more parts in an alphabet, none is moved in that alphabet.
 - Routes with the same total are in the byte order of their names.
 - An empty message is billed as one part.
 - Landlines, short codes and other countries' numbers are refused as `bad_number`.
