@@ -1,4 +1,4 @@
-// Which characters each alphabet spells, and how many units they take.
+// Which characters each alphabet spells, how many units they take, and which of them end a word.
 must not panic
 
 import ./messages { Alphabet }
@@ -43,6 +43,9 @@ pub fn units(char: Char, alphabet: Alphabet) -> Int {
 
   if is_wide { 2 } else { 1 }
 }
+
+// A word is a whole run of characters that aren't gaps.
+pub fn is_gap(char: Char) -> Bool { char is ' ' | '\n' | '\r' }
 
 // Keeps just the first appearance of each character.
 spec fn distinct(chars: [Char]) -> [Char] {

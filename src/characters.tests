@@ -18,6 +18,13 @@ test "every code point takes the right units in each alphabet, or can't be spell
   }
 }
 
+test "just a space, a line feed and a carriage return are gaps" {
+  for code in 0..=0x10ffff {
+    char = Char.of(u32(code)) else continue
+    expect is_gap(char) == (code is 0x20 | 0x0a | 0x0d)
+  }
+}
+
 test "the first ten different characters that GSM-7 lacks are named, in order of appearance" {
   (text, named) = each(
     ("", ""),

@@ -1,7 +1,7 @@
-// Where to cut a text, so that it's sent in the fewest parts.
+// Where to cut a text, so that it's sent in the fewest parts, with its words whole if they can be.
 must not panic
 
-import ./characters { can_spell_all, units }
+import ./characters { can_spell_all, is_gap, units }
 import ./messages { Alphabet }
 
 // How many characters go in each part.
@@ -9,6 +9,9 @@ pub type Split = List<Int> where 1 <= it.size <= 255
 
 // A text has a split in just the alphabets that are usable for it.
 pub data Splits { gsm7: Split?, ucs2: Split? }
+
+// A word that's too long for one of several parts is never kept whole.
+type KeptWhole = characters | words
 
 spec fn length(text: [Char], alphabet: Alphabet) -> Int { text.sum(char => units(char, alphabet)) }
 
@@ -65,21 +68,27 @@ pub fn usable(text: [Char], only: Alphabet?) -> Splits {
 
 // Returns none unless the alphabet spells the text in at most 255 parts.
 pub fn split(text: [Char], alphabet: Alphabet) -> Split? {
-  // **Cuts.** Every character is in one part, every part fits, and each is filled in turn.
+  // **Cuts.** Every character is in one part, and every part fits.
   claim if result is some(sizes) {
-    can_spell_all(text, alphabet) and is_filled_cut(text, alphabet, sizes)
+    can_spell_all(text, alphabet) and is_cut(text, alphabet, sizes)
   }
 
   if not can_spell_all(text, alphabet) { return none }
-  Split.of(fill_parts(text, alphabet))
+  filled = try Split.of(fill_parts(text, alphabet, :characters))
+  if filled.size == 1 or not text.any(is_gap) { return filled }
+
+  // A sender is billed for the fewest parts, so words are kept whole only if that adds none.
+  by_words = fill_parts(text, alphabet, :words)
+  if by_words.size == filled.size { by_words } else { filled }
 }
 
-// Fills each part in turn as far as it goes, and never divides a character.
-fn fill_parts(text: [Char], alphabet: Alphabet) -> List<Int> {
-  claim is_filled_cut(text, alphabet, result)
+// Fills each part in turn, as far as it goes without dividing what's kept whole.
+fn fill_parts(text: [Char], alphabet: Alphabet, kept: KeptWhole) -> List<Int> {
+  claim is_cut(text, alphabet, result)
+  claim if kept is :characters { is_filled_cut(text, alphabet, result) }
   claim result.size == 1 or length(text, alphabet) > room(alphabet, 1)
 
-  if text.sum(char => units(char, alphabet)) <= alphabet.single_part_length { return [text.size] }
+  if count_units(text, alphabet) <= alphabet.single_part_length { return [text.size] }
 
   var sizes = List<Int>(), start = 0, used = 0
   for at, char in text {
@@ -88,14 +97,15 @@ fn fill_parts(text: [Char], alphabet: Alphabet) -> List<Int> {
     invariant 0 <= used <= room(alphabet, 2)
     invariant every part in 0..sizes.size {
       part_length(text, alphabet, sizes, part) <= room(alphabet, 2)
-        and is_full(text, alphabet, sizes, part)
+        and (kept is :words or is_full(text, alphabet, sizes, part))
     }
 
     needed = units(char, alphabet)
     if used + needed > alphabet.joined_part_length {
-      sizes.push(at - start)
-      start = at
-      used = 0
+      end = if kept is :words { cut_between_words(text, alphabet, start, at) } else { at }
+      sizes.push(end - start)
+      start = end
+      used = count_units(text[end..at], alphabet)
     }
 
     used += needed
@@ -105,6 +115,22 @@ fn fill_parts(text: [Char], alphabet: Alphabet) -> List<Int> {
   sizes
 }
 
+// Returns where to end the part that begins at `start` and has no room for the character at `full`.
+fn cut_between_words(text: [Char], alphabet: Alphabet, start: Int, full: Int) -> Int {
+  require 0 <= start <= full < text.size
+
+  if is_gap(text[full]) { return full }
+
+  // With no gap in the part, the word is too long for any. So a long word is measured at most once.
+  gap = text[start..full].find_last_where(is_gap) else return full
+  word_start = start + gap + 1
+  rest = text[word_start..]
+  word = rest[..(rest.find_where(is_gap) else rest.size)]
+  if count_units(word, alphabet) <= alphabet.joined_part_length { word_start } else { full }
+}
+
+fn count_units(text: [Char], alphabet: Alphabet) -> Int { text.sum(char => units(char, alphabet)) }
+
 // **Fewest parts.** However else a sender could cut the text, it's quoted at no more parts, so it's
 // never refused if 255 would do.
 pub proof fn no_fewer_parts_would_do(text: [Char], alphabet: Alphabet, other: [Int]) {
@@ -113,7 +139,7 @@ pub proof fn no_fewer_parts_would_do(text: [Char], alphabet: Alphabet, other: [I
     split(text, alphabet) is some(sizes) and sizes.size <= other.size
   }
 
-  filled_is_fewest(text, alphabet, fill_parts(text, alphabet), other)
+  filled_is_fewest(text, alphabet, fill_parts(text, alphabet, :characters), other)
 }
 
 proof fn filled_is_fewest(text: [Char], alphabet: Alphabet, filled: [Int], other: [Int]) {

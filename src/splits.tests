@@ -34,3 +34,38 @@ test "a split has at most 255 parts" {
   expect sizes_of(char.repeat(most), alphabet)?.size == 255
   expect sizes_of(char.repeat(most + 1), alphabet) is none
 }
+
+// Words of these lengths, with one space between each and the next.
+fn words(lengths: [Int]) -> Text { lengths.map(count => "a".repeat(count)).join(" ") }
+
+test "gaps before a moved word stay in the earlier part, and a run of gaps is cut where it fills" {
+  expect sizes_of("a".repeat(145) + " \r\n " + "b".repeat(20), :gsm7) == [149, 20]
+  expect sizes_of("a".repeat(150) + " ".repeat(10) + "b", :gsm7) == [153, 8]
+  expect sizes_of(" ".repeat(161), :gsm7) == [153, 8]
+}
+
+test "a word is measured in units, with its punctuation" {
+  expect sizes_of("Hi there " + "€".repeat(76) + ".", :gsm7) == [9, 77]
+  expect sizes_of("Hi there " + "€".repeat(76) + "?!", :gsm7) == [81, 6]
+}
+
+test "a word is kept whole after one that had to be cut" {
+  expect sizes_of(words([5, 290, 20]), :gsm7) == [153, 144, 20]
+}
+
+test "words are kept whole only if that takes no more parts" {
+  expect sizes_of(words([100, 100, 52]), :gsm7) == [101, 153]
+  expect sizes_of(words([100, 100, 53]), :gsm7) == [153, 102]
+  expect sizes_of(words([100, 100, 100]), :gsm7) == [153, 149]
+
+  // The first cut alone could be moved for nothing, but it's all of them or none.
+  expect sizes_of(words([150, 100, 100, 100]), :gsm7) == [153, 153, 147]
+}
+
+test "keeping words whole never makes a text too long" {
+  expect sizes_of(words([150] + List.filled(254, 152)), :gsm7)
+    == [151] + List.filled(253, 153) + [152]
+  expect sizes_of(words(List.filled(255, 151)), :gsm7) == List.filled(253, 153) + [50]
+  expect sizes_of(words(List.filled(256, 151)), :gsm7) == List.filled(254, 153) + [49]
+  expect sizes_of(words(List.filled(257, 151)), :gsm7) is none
+}

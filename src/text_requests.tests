@@ -132,6 +132,63 @@ test "a surrogate pair is one character, half of one is U+FFFD, and nothing is t
   expect ask("\"text\":\"{written}\"").contains("\"splits\":{splits},\"not_gsm7\":[{not_gsm7}],")
 }
 
+test "a pickup code isn't cut in two" {
+  sent = "Asante! Your order’s ready at Duka Letu. Your pickup code is QK7H2M9XTP. Karibu tena."
+  expect ask(text(sent))
+    == `{"reply_to":"1","number":"+254712345678","carrier":"airtel","alphabet":"ucs2","parts":2,`
+      + `"splits":{"ucs2":[61,24]},"not_gsm7":["’"],"routes":[`
+      + `{"route":"wide","alphabet":"ucs2","parts":2,"price":30,"total":60},`
+      + `{"route":"direct","alphabet":"ucs2","parts":2,"price":60,"total":120}]}`
+}
+
+// The JSON of the reply's `splits`.
+fn splits_for(members: Str) -> Text {
+  reply = ask(members)
+  rest = reply.cut_text(`"splits":`).1 else panic("the text was refused")
+  rest.cut_text(`,"not_gsm7"`).0
+}
+
+test "a cut inside a word moves back to a gap, but not to a hyphen" {
+  (before, after) = ("a".repeat(150), "b".repeat(20))
+  expect splits_for(text(before + each(" ", "\n", "\r") + after))
+    == `{"gsm7":[151,20],"ucs2":[67,67,37]}`
+  expect splits_for(text(before + "-" + after)) == `{"gsm7":[153,18],"ucs2":[67,67,37]}`
+}
+
+test "a cut on either side of a gap stays where it is" {
+  (count, splits) =
+    each((52, `{"gsm7":[153,11],"ucs2":[67,34,63]}`), (51, `{"gsm7":[153,10],"ucs2":[67,34,62]}`))
+  expect splits_for(text("{"a".repeat(100)} {"b".repeat(count)} {"c".repeat(10)}")) == splits
+}
+
+test "a word that no part could hold is cut where the part fills up" {
+  expect splits_for(text("Hi there " + "a".repeat(153))) == `{"gsm7":[9,153],"ucs2":[67,67,28]}`
+  expect splits_for(text("Hi there " + "a".repeat(154))) == `{"gsm7":[153,10],"ucs2":[67,67,29]}`
+  expect splits_for(text("aaaaaaaaaa " + emoji.repeat(33))) == `{"ucs2":[11,33]}`
+  expect splits_for(text("aaaaaaaaaa " + emoji.repeat(34))) == `{"ucs2":[39,6]}`
+}
+
+test "a no-break space doesn't end a word" {
+  (space, splits) = each((" ", `{"ucs2":[61,9]}`), ("\u{a0}", `{"ucs2":[64,6]}`))
+  expect splits_for(text("a".repeat(60) + space + emoji.repeat(4) + "bbbbb")) == splits
+}
+
+test "each alphabet's words are placed on their own" {
+  sent = "karibu ".repeat(22) + "karibu"
+  expect splits_for(text(sent)) == `{"gsm7":[160],"ucs2":[63,63,34]}`
+  expect splits_for(text_in("ucs2", sent)) == `{"ucs2":[63,63,34]}`
+}
+
+test "a word is divided in just the alphabet where keeping it would cost another part" {
+  // Between words, UCS-2 would take four parts.
+  sent = ("a".repeat(44) + " ").repeat(4)
+  expect ask(text(sent)) == answer("gsm7", 2, `{"gsm7":[135,45],"ucs2":[67,67,46]}`, [
+    (:budget, "gsm7", 2, 70),
+    (:wide, "ucs2", 3, 90),
+    (:direct, "gsm7", 2, 120),
+  ])
+}
+
 test "UCS-2 is dropped once it needs more than 255 parts" {
   gsm7 = `"gsm7":[` + "153,".repeat(111)
   ucs2 = `"ucs2":[` + "67,".repeat(254)
