@@ -187,30 +187,58 @@ test "every spelling gets the model's refusal" (
 }
 
 // Each has its units in both alphabets, where 0 means that it can't be spelled.
-table Character | text: Str   | gsm7: Int | ucs2: Int {
-  plain         | "a"         | 1         | 1
-  accented      | "é"         | 1         | 1
-  backslash     | "\\"        | 2         | 1
-  euro          | "€"         | 2         | 1
-  curly         | "’"         | 0         | 1
-  emoji         | "\u{1f600}" | 0         | 2
+table Character   | text: Str   | gsm7: Int | ucs2: Int {
+  plain           | "a"         | 1         | 1
+  accented        | "é"         | 1         | 1
+  backslash       | "\\"        | 2         | 1
+  euro            | "€"         | 2         | 1
+  curly           | "’"         | 0         | 1
+  emoji           | "\u{1f600}" | 0         | 2
+  space           | " "         | 1         | 1
+  line_feed       | "\n"        | 1         | 1
+  carriage_return | "\r"        | 1         | 1
+  no_break_space  | "\u{a0}"    | 0         | 1
 }
 
-// Gives each part the longest start of the remaining text that fits in it.
-fn cut(text: [Character], alphabet: Alphabet) -> List<Int>? {
-  (alone, joined) = if alphabet is :gsm7 { (160, 153) } else { (70, 67) }
-  var rest = text.map(each => if alphabet is :gsm7 { each.gsm7 } else { each.ucs2 })
-  if rest.has(0) { return none }
-  if rest.sum() <= alone { return [text.size] }
-
-  var sizes = List<Int>()
-  while not rest.is_empty() {
-    var size = min(rest.size, joined)
-    while rest[..size].sum() > joined { size -= 1 }
-    sizes.push(size)
-    rest.remove_range(0, size)
+// For each character, where its word starts and the word's units. A gap has none.
+fn words_by_character(text: [Character], units: [Int]) -> List<(Int, Int)?> {
+  var words = List<(Int, Int)?>()
+  for word in text.split_where(each => each is :space | :line_feed | :carriage_return) {
+    start = words.size
+    words.grow_by(word.size, (start, units[start..start + word.size].sum()))
+    words.push(none)
   }
 
+  words
+}
+
+// Gives each part the longest start of the remaining text that fits in it, and then moves the cut
+// out of any of `words` that a part could hold.
+fn cut_outside(units: [Int], joined: Int, words: [(Int, Int)?]) -> List<Int> {
+  var sizes = List<Int>(), start = 0
+  while start < units.size {
+    var end = min(units.size, start + joined)
+    while units[start..end].sum() > joined { end -= 1 }
+    if end < words.size and words[end] is some((word_start, length)) and length <= joined {
+      end = word_start
+    }
+
+    sizes.push(end - start)
+    start = end
+  }
+
+  sizes
+}
+
+fn cut(text: [Character], alphabet: Alphabet) -> List<Int>? {
+  (alone, joined) = if alphabet is :gsm7 { (160, 153) } else { (70, 67) }
+  units = text.map(each => if alphabet is :gsm7 { each.gsm7 } else { each.ucs2 })
+  if units.has(0) { return none }
+  if units.sum() <= alone { return [text.size] }
+
+  anywhere = cut_outside(units, joined, [])
+  between_words = cut_outside(units, joined, words_by_character(text, units))
+  sizes = if anywhere.size < between_words.size { anywhere } else { between_words }
   if sizes.size <= 255 { sizes } else { none }
 }
 
@@ -264,7 +292,7 @@ table Preamble | size: Int {
   longest      | 38_900
 }
 
-test "a text gets the model's reply each time that it grows" (
+fn expect_models_text_replies(
   generated: World,
   question: TextQuestion,
   customer: Customer,
@@ -286,4 +314,29 @@ test "a text gets the model's reply each time that it grows" (
     expect protocol.reply(loaded, json.encode(lookup), Moment.from_seconds(question.now))
       == world.text_reply(customer, question, text)
   }
+}
+
+test "a text gets the model's reply each time that it grows" (
+  world: World,
+  question: TextQuestion,
+  customer: Customer,
+  spelling: Spelling,
+  preamble: Preamble,
+) {
+  expect_models_text_replies(world, question, customer, spelling, preamble)
+}
+
+// Here every run is a word, and the number is always known, so that most texts have cuts to move.
+test "a text gets the model's splits each time that it gains a word" (
+  words: List<(Character, RunLength)>,
+) {
+  world = World {
+    prefixes: [Allocation { prefix: :seven, to: :airtel, has_zero: true }],
+    transfers: [],
+    routes: [],
+  }
+
+  runs = words.flat_map(word => [word, (Character.space, RunLength(1))])
+  question = TextQuestion { label: :shop, only: none, runs, now: 0 }
+  expect_models_text_replies(world, question, :amina, :local, :empty)
 }

@@ -26,6 +26,9 @@ data TextRequest is Json { id: Text, number: Text, label: Text = "DUKA", text: T
 data Offer { route: Text, price: Int, total: Int }
 data Reply is Json { reply_to: Text, carrier: Text, routes: List<Offer> }
 
+data Splits { gsm7: List<Int> }
+data TextReply is Json { splits: Splits }
+
 fn nth_number(index: Int) -> Text { "07{index.zero_pad(8)}" }
 
 fn save_transfers(folder: Path, carrier: Str) {
@@ -106,6 +109,23 @@ fn check_largest_texts(port: net.Port) {
   }
 }
 
+fn check_split(port: net.Port, text: Str, expected: [Int]) {
+  request = TextRequest { id: "words", number: nth_number(transfer_count), text }
+  reply = json.decode<TextReply>(exchange(connect(port), json.encode(request)))
+  if reply.splits.gsm7 != expected { panic("wrong split for a text of words") }
+}
+
+fn check_largest_texts_of_words(port: net.Port) {
+  check_split(
+    port,
+    "a".repeat(150) + (" " + "b".repeat(152)).repeat(254),
+    [151] + List.filled(253, 153) + [152],
+  )
+
+  // With its words whole, this would take 386 parts.
+  check_split(port, ("a".repeat(100) + " ").repeat(386), List.filled(254, 153) + [124])
+}
+
 // What a transferred number gets from one load of the data.
 data Terms { carrier: Text, prices: List<Int> }
 
@@ -148,6 +168,7 @@ fn check_large_data(port: net.Port) {
 
   check_largest_datagrams(port)
   check_largest_texts(port)
+  check_largest_texts_of_words(port)
 
   original = Terms { carrier: "airtel", prices: [10] }
   edited = Terms { carrier: "telkom", prices: [10] }
