@@ -88,7 +88,9 @@ fn fill_parts(text: [Char], alphabet: Alphabet, kept: KeptWhole) -> List<Int> {
   claim if kept is :characters { is_filled_cut(text, alphabet, result) }
   claim result.size == 1 or length(text, alphabet) > room(alphabet, 1)
 
-  if count_units(text, alphabet) <= alphabet.single_part_length { return [text.size] }
+  // Testing the size first saves a pass over a long text.
+  alone = alphabet.single_part_length
+  if text.size <= alone and count_units(text, alphabet) <= alone { return [text.size] }
 
   var sizes = List<Int>(), start = 0, used = 0
   for at, char in text {
