@@ -58,6 +58,49 @@ pub spec fn is_filled_cut(text: [Char], alphabet: Alphabet, sizes: [Int]) -> Boo
     and every part in 0..sizes.size - 1 { is_full(text, alphabet, sizes, part) }
 }
 
+spec fn is_word(text: [Char], start: Int, end: Int) -> Bool {
+  0 <= start < end <= text.size
+    and (start == 0 or is_gap(text[start - 1]))
+    and (end == text.size or is_gap(text[end]))
+    and every at in start..end { not is_gap(text[at]) }
+}
+
+// Whether one of several parts could hold the characters from `start` up to `end`.
+spec fn fits(text: [Char], alphabet: Alphabet, start: Int, end: Int) -> Bool {
+  units_before(text, alphabet, end) - units_before(text, alphabet, start) <= room(alphabet, 2)
+}
+
+// Whether a cut falls between two characters of a word that one of several parts could hold.
+spec fn divides_word(text: [Char], alphabet: Alphabet, cut: Int) -> Bool {
+  any start in 0..cut {
+    any end in cut + 1..=text.size {
+      is_word(text, start, end) and fits(text, alphabet, start, end)
+    }
+  }
+}
+
+// Whether a word begins at `cut` that has no room in the part from `start`, but has in the next.
+spec fn defers_word(text: [Char], alphabet: Alphabet, start: Int, cut: Int) -> Bool {
+  any end in cut + 1..=text.size {
+    is_word(text, cut, end)
+      and fits(text, alphabet, cut, end)
+      and not fits(text, alphabet, start, end)
+  }
+}
+
+spec fn is_full_or_defers_word(text: [Char], alphabet: Alphabet, sizes: [Int], part: Int) -> Bool {
+  is_full(text, alphabet, sizes, part)
+    or defers_word(text, alphabet, start_of(sizes, part), start_of(sizes, part + 1))
+}
+
+pub spec fn ends_early_only_for_words(text: [Char], alphabet: Alphabet, sizes: [Int]) -> Bool {
+  every part in 0..sizes.size - 1 { is_full_or_defers_word(text, alphabet, sizes, part) }
+}
+
+pub spec fn keeps_words_whole(text: [Char], alphabet: Alphabet, sizes: [Int]) -> Bool {
+  every part in 0..sizes.size - 1 { not divides_word(text, alphabet, start_of(sizes, part + 1)) }
+}
+
 // If `only` is none, either alphabet is allowed.
 pub fn usable(text: [Char], only: Alphabet?) -> Splits {
   Splits {
@@ -73,6 +116,14 @@ pub fn split(text: [Char], alphabet: Alphabet) -> Split? {
     can_spell_all(text, alphabet) and is_cut(text, alphabet, sizes)
   }
 
+  // **Words.** A part ends early only to keep a word whole. Unless they're all kept whole, every
+  // part is filled, as it is if there's no gap.
+  claim if result is some(sizes) {
+    ends_early_only_for_words(text, alphabet, sizes)
+      and (keeps_words_whole(text, alphabet, sizes) or is_filled_cut(text, alphabet, sizes))
+      and (text.any(is_gap) or is_filled_cut(text, alphabet, sizes))
+  }
+
   if not can_spell_all(text, alphabet) { return none }
   filled = try Split.of(fill_parts(text, alphabet, :characters))
   if filled.size == 1 or not text.any(is_gap) { return filled }
@@ -84,8 +135,9 @@ pub fn split(text: [Char], alphabet: Alphabet) -> Split? {
 
 // Fills each part in turn, as far as it goes without dividing what's kept whole.
 fn fill_parts(text: [Char], alphabet: Alphabet, kept: KeptWhole) -> List<Int> {
-  claim is_cut(text, alphabet, result)
+  claim is_cut(text, alphabet, result) and ends_early_only_for_words(text, alphabet, result)
   claim if kept is :characters { is_filled_cut(text, alphabet, result) }
+  claim if kept is :words { keeps_words_whole(text, alphabet, result) }
   claim result.size == 1 or length(text, alphabet) > room(alphabet, 1)
 
   // Testing the size first saves a pass over a long text.
@@ -99,7 +151,11 @@ fn fill_parts(text: [Char], alphabet: Alphabet, kept: KeptWhole) -> List<Int> {
     invariant 0 <= used <= room(alphabet, 2)
     invariant every part in 0..sizes.size {
       part_length(text, alphabet, sizes, part) <= room(alphabet, 2)
-        and (kept is :words or is_full(text, alphabet, sizes, part))
+        and is_full_or_defers_word(text, alphabet, sizes, part)
+        and match kept {
+          :characters => is_full(text, alphabet, sizes, part)
+          :words => not divides_word(text, alphabet, start_of(sizes, part + 1))
+        }
     }
 
     needed = units(char, alphabet)
@@ -120,6 +176,10 @@ fn fill_parts(text: [Char], alphabet: Alphabet, kept: KeptWhole) -> List<Int> {
 // Returns where to end the part that begins at `start` and has no room for the character at `full`.
 fn cut_between_words(text: [Char], alphabet: Alphabet, start: Int, full: Int) -> Int {
   require 0 <= start <= full < text.size
+  proved require not fits(text, alphabet, start, full + 1)
+  claim start <= result <= full and not divides_word(text, alphabet, result)
+  claim result == full
+    or defers_word(text, alphabet, start, result) and fits(text, alphabet, result, full + 1)
 
   if is_gap(text[full]) { return full }
 
@@ -144,16 +204,25 @@ pub proof fn no_fewer_parts_would_do(text: [Char], alphabet: Alphabet, other: [I
   filled_is_fewest(text, alphabet, fill_parts(text, alphabet, :characters), other)
 }
 
+// Whether both are cuts, and a part of `filled` ends early only for a word that `other` keeps
+// whole.
+spec fn is_as_tight(text: [Char], alphabet: Alphabet, filled: [Int], other: [Int]) -> Bool {
+  is_cut(text, alphabet, filled)
+    and is_cut(text, alphabet, other)
+    and ends_early_only_for_words(text, alphabet, filled)
+    and (is_filled_cut(text, alphabet, filled) or keeps_words_whole(text, alphabet, other))
+}
+
 proof fn filled_is_fewest(text: [Char], alphabet: Alphabet, filled: [Int], other: [Int]) {
-  require is_filled_cut(text, alphabet, filled), is_cut(text, alphabet, other)
+  require is_as_tight(text, alphabet, filled, other)
   require filled.size == 1 or length(text, alphabet) > room(alphabet, 1)
   claim filled.size <= other.size
 
   if 1 < other.size < filled.size {
     filled_stays_ahead(text, alphabet, filled, other, other.size)
 
-    // So this part would reach the text's end. But it's full, which means that a character follows.
-    prove is_full(text, alphabet, filled, other.size - 1)
+    // So this part would reach the text's end. But it has no room for something that follows it.
+    prove is_full_or_defers_word(text, alphabet, filled, other.size - 1)
   }
 
   prove other.size > 1 or part_length(text, alphabet, other, 0) == length(text, alphabet)
@@ -167,7 +236,7 @@ proof fn filled_stays_ahead(
   other: [Int],
   part: Int,
 ) {
-  require is_filled_cut(text, alphabet, filled), is_cut(text, alphabet, other)
+  require is_as_tight(text, alphabet, filled, other)
   require 0 <= part <= other.size, 1 < other.size < filled.size
   claim start_of(other, part) <= start_of(filled, part)
 
@@ -181,6 +250,20 @@ proof fn units_only_grow(text: [Char], alphabet: Alphabet, fewer: Int, more: Int
   claim if fewer <= more {
     units_before(text, alphabet, fewer) <= units_before(text, alphabet, more)
   }
+}
+
+// **Whole words.** A word that a part could hold is divided only if every way of keeping all such
+// words whole takes more parts.
+pub proof fn words_are_divided_only_to_save_parts(text: [Char], alphabet: Alphabet, other: [Int]) {
+  require is_cut(text, alphabet, other), keeps_words_whole(text, alphabet, other)
+  claim if split(text, alphabet) is some(sizes) {
+    keeps_words_whole(text, alphabet, sizes) or sizes.size < other.size
+  }
+
+  filled = fill_parts(text, alphabet, :characters)
+  by_words = fill_parts(text, alphabet, :words)
+  filled_is_fewest(text, alphabet, filled, by_words)
+  filled_is_fewest(text, alphabet, by_words, other)
 }
 
 // **No under-billing.** A text is never quoted fewer parts than its length would be.
