@@ -59,7 +59,7 @@ A character is one Unicode code point, and half a surrogate pair is U+FFFD. Noth
 - In `gsm7`, form feed and `^{}\[~]|€` take two units each. These take one: line feed, carriage return, the rest of U+0020 to U+007E except the backtick, and `£¥èéùìòÇØøÅåΔΦΓΛΩΠΨΣΘΞÆæßÉ¤¡ÄÖÑÜ§¿äöñüà`. It spells nothing else.
 - `ucs2` spells everything. A character above U+FFFF takes two units, and any other takes one.
 
-Each part is filled in turn as far as it goes, and a character is never divided. An alphabet is *usable* if the request allows it, and it spells the text in at most 255 parts.
+An alphabet is *usable* if the request allows it, and it spells the text in at most 255 parts.
 
 | In the reply | Value |
 |-|-|
@@ -71,6 +71,16 @@ Each part is filled in turn as far as it goes, and a character is never divided.
 Each offer has its own `alphabet` and `parts`, which may differ from the reply's. So cut the text by the split for your chosen offer's alphabet.
 
 **A text that's too large for a datagram has to be quoted by length.** The whole request has to fit in 65,507 bytes, counting JSON's escapes.
+
+### Where cuts fall
+A *gap* is a space (U+0020), a line feed or a carriage return, and a *word* is a whole run of any other characters. So punctuation belongs to the word that it touches, and a hyphen doesn't end one. A no-break space (U+00A0) keeps two words together, but rules out `gsm7`.
+
+Each alphabet's split is worked out on its own. Each part is filled in turn, and a character is never divided. If the cut would then fall inside a word, it moves back to the start of that word.
+- A cut that falls beside a gap stays where it is.
+- A word with more units than one of several parts holds (153 in `gsm7`, 67 in `ucs2`) is cut where the part fills up.
+- Gaps are counted, and none is dropped. Those before a moved word stay at the end of the earlier part.
+
+**Words are kept whole only if that takes no more parts.** A text is always billed for the fewest. If moving the cuts would add a part, none is moved in that alphabet, so a code or a link can still be divided. Three words of 100 letters, with a space between each and the next, are `[153,149]` in `gsm7`, and not `[101,101,100]`.
 
 ## The data
 The `--data` folder has four CSV files, in UTF-8. Each needs its header, even if it has no rows.
@@ -101,13 +111,15 @@ With a million transfers, it started in 0.6 s and answered about 70,000 lookups 
 - The routes that are offered for a carrier are just those that have the message's label and a usable alphabet, each once, and in `gsm7` if they can be. They're in order of total and then of name, so none costs less than the first. Each total is exactly the route's price times the parts in its alphabet.
 
 **Texts**
-- If a text is cut as its split says, every character is in exactly one part, every part fits, and no part but the last has room for the next character. No other cut has fewer parts.
+- If a text is cut as its split says, every character is in exactly one part, and every part fits. No other cut has fewer parts.
+- A part other than the last has no room for the next character, or else ends just before a word that doesn't fit in it and does fit in a part of its own.
+- A word that one of several parts could hold is divided only if every cut that keeps all such words whole has more parts. Then, and in a text with no gap, no part but the last has room for the next character.
 - An allowed alphabet has a split just if it spells every character and 255 parts can hold them.
 - A text is never quoted fewer parts than its length would be in the same alphabet.
 - If `gsm7` spells a text, it never takes more parts than `ucs2`.
 - `not_gsm7` has just the first ten different characters that `gsm7` can't spell, in order.
 
-These take as given which characters an alphabet spells, and which take two units. That's only tested, though on every code point.
+These take as given which characters an alphabet spells, which take two units, and which are gaps. That's only tested, though on every code point.
 
 **Requests and replies**
 - A JSON object with a valid `id` and no repeated name gets one reply, which is sent to its sender. Nothing else gets one.
