@@ -126,7 +126,9 @@ pub fn split(text: [Char], alphabet: Alphabet) -> Split? {
 
   if not can_spell_all(text, alphabet) { return none }
   filled = try Split.of(fill_parts(text, alphabet, :characters))
-  if filled.size == 1 or not text.any(is_gap) { return filled }
+
+  // On a text with no gap, `count` is faster than `any`.
+  if filled.size == 1 or text.count(is_gap) == 0 { return filled }
 
   // A sender is billed for the fewest parts, so words are kept whole only if that adds none.
   by_words = fill_parts(text, alphabet, :words)
