@@ -266,6 +266,9 @@ pub proof fn words_are_divided_only_to_save_parts(text: [Char], alphabet: Alphab
   by_words = fill_parts(text, alphabet, :words)
   filled_is_fewest(text, alphabet, filled, by_words)
   filled_is_fewest(text, alphabet, by_words, other)
+
+  // A text with no gap is one word, which is cut only if no part could hold it.
+  prove if not text.any(is_gap) { keeps_words_whole(text, alphabet, filled) }
 }
 
 // **No under-billing.** A text is never quoted fewer parts than its length would be.
