@@ -102,7 +102,7 @@ With a million transfers, it started in 0.6 s and answered about 70,000 lookups 
 
 ## What's proved
 **Numbers**
-- Just the spellings in the table above are accepted, each as its own nine digits. A number that's dialed with another country's code is refused, and so is one with too few or too many digits after its leading 7 or 1. A wrong digit can still make someone else's number, since there's no check digit.
+- Just the spellings in the table of fields are accepted, each as its own nine digits. A number that's dialed with another country's code is refused, and so is one with too few or too many digits after its leading 7 or 1. A wrong digit can still make someone else's number, since there's no check digit.
 - In ASCII, just spaces, tabs, dashes, dots and parentheses are ignored. Beyond it, nothing is ignored but the no-break space and some of Unicode's general punctuation, so never a digit or a letter.
 
 **Carriers, parts and routes**
@@ -112,14 +112,14 @@ With a million transfers, it started in 0.6 s and answered about 70,000 lookups 
 
 **Texts**
 - If a text is cut as its split says, every character is in exactly one part, and every part fits. No other cut has fewer parts.
-- A part other than the last has no room for the next character, or else ends just before a word that doesn't fit in it and does fit in a part of its own.
-- A word that one of several parts could hold is divided only if every cut that keeps all such words whole has more parts. Then, and in a text with no gap, no part but the last has room for the next character.
+- Every part but the last is full, with no room for the next character, unless it ends early to keep the next word whole. In a text with no gap, none ends early.
+- Words that are short enough for a part are all kept whole, unless every way of doing that takes more parts. In that case no part ends early, and any word may be divided.
 - An allowed alphabet has a split just if it spells every character and 255 parts can hold them.
 - A text is never quoted fewer parts than its length would be in the same alphabet.
 - If `gsm7` spells a text, it never takes more parts than `ucs2`.
 - `not_gsm7` has just the first ten different characters that `gsm7` can't spell, in order.
 
-These take as given which characters an alphabet spells, which take two units, and which are gaps. That's only tested, though on every code point.
+The proofs about texts take as given which characters an alphabet spells, which take two units, and which are gaps. That's only tested, though on every code point.
 
 **Requests and replies**
 - A JSON object with a valid `id` and no repeated name gets one reply, which is sent to its sender. Nothing else gets one.
@@ -127,15 +127,15 @@ These take as given which characters an alphabet spells, which take two units, a
 - An answer's JSON has the request's id, number and parts, the number's current carrier, and that carrier's routes for the request's label, alphabets and parts. An answer to a text also has that text's own alphabet, splits and `not_gsm7`.
 - Answering a request logs nothing.
 - Requests that differ just in how the number is spelled get the same reply, byte for byte, from the same data at the same time.
-- All of a reply is worked out from one load of the data, and one reading of the clock.
+- All of a reply is worked out from one load of the data, and one reading of the clock. It isn't proved that the load is up to date, or that its four files were complete and belong together.
 
 **The data**
 - A row is accepted just if its cells can be read, the carrier or route that it refers to is known, and it doesn't clash with the rows before it. Which text counts as a prefix is only tested.
 - A row that's accepted is recorded with its own values, and changes nothing else. A repeated transfer is kept once. A label lands on just its own route and carrier, and a carrier has each route once, and at most 128.
-- No datagram can cause a panic while its reply is worked out, and no text in the files can while they're parsed. That leaves out running out of memory or time.
+- No datagram can cause a panic while its reply is worked out, and no text in the files can while they're parsed.
 - The server starts catching signals before it loads the data.
 
-The proofs start from the cells of a row and the fields of a request, and end when a reply is handed to the socket. They rely on Stet's libraries to read CSV, JSON and times.
+The proofs start from the cells of a row and the fields of a request, and end when a reply is handed to the socket. They rely on Stet's libraries to read CSV, JSON and times. They leave out running out of memory or time: a lookup that runs out, as one can during a reload that doesn't fit in memory, gets no reply.
 
 ## What's only tested
 - That every row of the four files reaches the proved code, and that a bad one refuses them all. Generated lookups compare the whole path, from CSV text to a reply's exact bytes, with a plain model that has overlapping prefixes, requests with several faults, and texts on both sides of 255 parts.
