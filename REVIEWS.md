@@ -43,3 +43,46 @@ All of it was on the built server.
 - **Requests:** odd spellings of numbers, lengths at and far past the limits, nulls, repeated names, bad UTF-8, 30,000 levels of nesting, 7,000 fields, the largest datagram over IPv6, a reply sent back in, and a reply of 63 KB.
 - **Data:** odd prices, prefixes and times, the years 1 and 9999, one instant in two zones, byte-order marks, CR LF, repeated and blank columns, doubled and empty files, and links inside and outside the folder.
 - **Running:** a transfer that falls due, swapping the link or a parent of it, a folder that's removed and restored, six callers during swaps of a million transfers, senders that go away, signals during a load, and a restart. No answer mixed two folders, and no text reached the log.
+
+## 2027-01-08, at c55eeeb
+This is a second review of the same code, which looks where the first didn't. All of the first's findings are still open.
+
+### Bug: no edit is loaded once the server's working folder is renamed, if `--data` is relative
+Start the server with a relative path, as README.md does. Then rename the folder that it runs in, and change a price:
+
+    main=$PWD/tmp/main
+    mkdir app; cp -r example app/data
+    (cd app; exec "$main" --listen 127.0.0.1:9000 --data data) &
+    sleep 1; mv app renamed
+    sed -i 's/,35,/,99,/' renamed/data/routes.csv
+    sleep 15; kill -HUP $!
+
+Ask `{"id":"1","number":"0712345678","label":"DUKA","length":1,"alphabet":"gsm7"}`.
+
+- **The right answer** is `direct` at 60, and then `budget` at 99. `data` in the server's working folder still holds four good files, and README.md says that they're reloaded "on SIGHUP, or within about ten seconds of an edit".
+- **The server** went on offering `budget` first, at 35, after the SIGHUP and after its own retry a minute later. It logged once for each file that package.stet doesn't allow the read. Then every reload failed with `the data files keep changing`, though nothing was changing.
+
+A deployment can meet this by moving `app` aside and putting a new `app` in its place. The server then loads neither folder, and logs nothing until a SIGHUP. The same deployment works if `--data` is an absolute path.
+
+### For the owner to decide
+Each of these was seen, with example/'s data unless it says otherwise.
+1. **A restart doesn't wait for a file that's being written.** Started half a second into a six-second export of transfers.csv, the server answered `safaricom` for a number that had moved to `airtel`. That lasted 15 s, with no warning.
+2. **Ditto marks in a column of notes lose a transfer.** If two rows running each have just `"` there, CSV takes the second row for part of the first's note. The file below loads with no warning, and 0712345678 is answered as `safaricom`.
+
+       number,carrier,effective,note
+       0722000001,airtel,2025-03-01T00:00:00Z,ported
+       0722000002,airtel,2025-03-01T00:00:00Z,"
+       0712345678,airtel,2025-03-01T00:00:00Z,"
+
+3. **A misspelled carrier in prefixes.csv is a new carrier.** With `072,Safaricom`, 0722000001 gets no routes, and nothing is logged. The other three files refuse such a slip.
+4. **Spaces inside a cell's quotes are dropped too,** though NOTES.md says that only of unquoted cells. A route that's registered for `" DUKA "` is offered for `DUKA`, and not for the label as it was registered.
+5. **A burst can lose requests, with nothing logged.** Of 300 that were sent without waiting, all were answered. Of 500, 448 were, and of 1,000, 768. README.md does say to ask again.
+6. **How often a word is still divided,** for NOTES.md's open question. In English prose, it was 2% of two-part texts and 3% of three-part ones in `gsm7`. In `ucs2` it was 4% and 8%, and 17% of texts with 307 to 459 characters.
+
+### Also tried, with nothing wrong
+All of it was on the built server.
+- **Texts:** every code point against Perl's GSM 03.38 table, 28,000 passages of prose against the rule on words, and the largest texts of several shapes, each in under 1 ms.
+- **Requests:** escaped field names, huge numbers in unknown fields, two objects in one datagram, an empty or oversized datagram, and a source port that's 0 or the server's own.
+- **Data:** the line that's reported after blank lines and cells of several lines, UTF-16, CR alone, labels such as `NULL` and `007`, leap seconds, a million prefixes, 2.5 million labels, and a file of 5 GB. One number with 100,000 different transfers took 7 s to load, which no real number has.
+- **Paths:** odd folder names, Kubernetes-style links, and swaps to a missing folder, a loop, another disk, an older folder and one that shares files.
+- **Running:** 30 good reloads and 40 failed ones of a million transfers or more, with no growth in memory. An edit or a SIGHUP during a reload, 2,000 SIGHUPs, a reload and SIGTERM under a flood, one core, a pause of 45 s, and a second server on the same port.
