@@ -1,0 +1,86 @@
+// These tests run the real main on a copy of example/, and edit it as an operator would.
+import json
+import server/scenarios {
+  checkpoint, reload_config, run_command, start, udp_connect_to, wait, write_bytes, write_file,
+}
+import ./main
+import ./samples { Lookup }
+
+with scenarios
+
+const prefixes: [u8] = embed "../example/prefixes.csv"
+const transfers: [u8] = embed "../example/transfers.csv"
+const routes: [u8] = embed "../example/routes.csv"
+const labels: [u8] = embed "../example/labels.csv"
+
+const usual_reply = `{"reply_to":"a","number":"+254712345678","carrier":"airtel","parts":1,`
+  + `"routes":[{"route":"budget","price":35,"total":35},{"route":"direct","price":60,"total":60}]}`
+
+fn write_example(folder: Str) {
+  write_file("{folder}/prefixes.csv", prefixes)
+  write_file("{folder}/transfers.csv", transfers)
+  write_file("{folder}/routes.csv", routes)
+  write_file("{folder}/labels.csv", labels)
+}
+
+fn start_server(folder: Str) { start(["--listen", "127.0.0.1:8090", "--data", folder]) }
+
+fn with_example(scenario: fn()) {
+  scenarios.run(main.main, autostart: false, () => {
+    write_example("data")
+    start_server("data")
+    scenario()
+  })
+}
+
+fn look_up(number: Str = "0712345678") -> Text {
+  udp_connect_to("sender", 8090)
+  write_bytes("sender", json.encode(Lookup { number, length: 1 }), 1s).bytes().utf8_lossy()
+}
+
+fn expect_refused(name: Str, contents: [u8], line: Int) {
+  with_example(() => {
+    since = checkpoint()
+    reload_config([("data/{name}", contents)])
+    wait(1s)
+    expect look_up() == usual_reply
+    expect since.was_logged("{name}: line {line}:")
+
+    result = run_command("--listen 127.0.0.1:8091 --data data")
+    expect result.exit_code == 2 and result.stderr.contains("{name}: line {line}:")
+  })
+}
+
+fn transfers_with_notes(notes: [Str; 3]) -> Text {
+  """
+    number,carrier,effective,note
+    0722000001,airtel,2025-03-01T00:00:00Z,{notes[0]}
+    0722000002,airtel,2025-03-01T00:00:00Z,{notes[1]}
+    0712345678,airtel,2025-03-01T00:00:00Z,{notes[2]}
+
+    """
+}
+
+test "ditto marks are refused, at the first row that has one" {
+  if each(true, false) {
+    expect_refused("transfers.csv", transfers_with_notes(["ported", `"`, `"`]), line: 3)
+  } else {
+    dittoed = "route,carrier,label,note\ndirect,airtel,DUKA,\"\nbudget,airtel,DUKA,\"\n"
+    expect_refused("labels.csv", dittoed, line: 2)
+  }
+}
+
+test "a quoted note may have commas and quotes, or be empty" {
+  with_example(() => {
+    since = checkpoint()
+    quoted = transfers_with_notes([`"ported, twice"`, `"said ""now"""`, `""`])
+    reload_config([("data/transfers.csv", quoted.replace("\n", each("\n", "\r\n")))])
+    wait(1s)
+    expect since.was_logged("reload: done") and look_up() == usual_reply
+  })
+}
+
+test "a quoted note may not have a line feed" {
+  broken = transfers_with_notes(["\"ported\n twice\"", `"said ""now"""`, `""`])
+  expect_refused("transfers.csv", broken, line: 2)
+}
