@@ -92,6 +92,8 @@ The `--data` folder has four CSV files, in UTF-8. Each needs its header, even if
 | routes.csv | `route,carrier,price,alphabets` | Gives a route's terms for one carrier. The price is whole units per part, from 0 to 10^12, and the alphabets are `gsm7`, `ucs2` or `gsm7 ucs2` |
 | labels.csv | `route,carrier,label` | Registers a label on a route, for one carrier |
 
+**A row is one line.** A line feed or a carriage return inside any cell is bad data, even in the header or an ignored column, and is reported at the line where its row begins. So a ditto mark (`"`) is refused. A quoted cell may have commas and doubled quotes. Blank lines are skipped.
+
 So that a reply fits in a datagram, a carrier can have 128 routes, and the name of a route or a carrier can have 64 bytes.
 
 The server reloads the files on SIGHUP, or within about ten seconds of an edit, and keeps answering meanwhile, even if the disk hangs. Without a SIGHUP, it waits until the files have stayed the same for five seconds, so a job that replaces one more often than that has to send the signal. If any row is bad, it logs the file and the line, and keeps all of the last good data. Replace a file by renaming a new one over it, so that it's never read half written. To change several at once, make `--data` a symbolic link and swap that. That's advised, but not required.

@@ -24,6 +24,7 @@ data RouteRow is csv.Csv { route: RouteName, carrier: Carrier, price: Price, alp
 data LabelRow is csv.Csv { route: RouteName, carrier: Carrier, label: Label }
 
 table RowProblem       | message: Str {
+  line_break           | "a cell has a line break in it, perhaps after a stray quote"
   bad_prefix           | "the prefix must be the start of a mobile number, such as 071"
   repeated_prefix      | "the prefix is already listed"
   unknown_carrier      | "the carrier isn't in prefixes.csv"
@@ -77,6 +78,7 @@ pub fn parse(files: Files) -> Directory fails settings.Invalid {
 
 fn each_row<Row: csv.Csv + Owned>(file_name: Literal, text: Str, add: fn(Row) fails RowProblem)
     fails settings.Invalid {
+  check_header_line(file_name, text)
   var reader = csv.named_reader(text, ',') catch e { fail invalid(file_name, "{e}") }
 
   // Without this, an empty file or a lone row with no header would pass for a table with no rows.
@@ -86,15 +88,39 @@ fn each_row<Row: csv.Csv + Owned>(file_name: Literal, text: Str, add: fn(Row) fa
     }
   }
 
-  while reader.next() catch e { fail invalid(file_name, "{e}") } {
+  while next_row(file_name, edit reader) {
     row = reader.decode<Row>(csv.RecordOptions { trim_cells: true }) catch e {
       fail invalid(file_name, "{e}")
     }
 
-    add(row) catch problem {
-      fail invalid(file_name, "line {reader.line}: {problem.message}")
-    }
+    add(row) catch problem { fail bad_row(file_name, reader.line, problem) }
   }
+}
+
+// To a reader with no column names, the header is a row like any other.
+fn check_header_line(file_name: Literal, text: Str) fails settings.Invalid {
+  var reader = csv.reader(text, ',')
+  _ = next_row(file_name, edit reader)
+}
+
+const line_breaks = ascii_set("\r\n")
+
+// CSV lets a quoted cell span lines, so two stray quotes would swallow the rows between them.
+fn next_row(file_name: Literal, edit reader: csv.Reader) -> Bool fails settings.Invalid {
+  has_row = reader.next() catch e {
+    if e.line > reader.line { fail bad_row(file_name, reader.line, :line_break) }
+    fail invalid(file_name, "{e}")
+  }
+
+  if has_row and reader.row.any(cell => cell.find_in(line_breaks) is not none) {
+    fail bad_row(file_name, reader.line, :line_break)
+  }
+
+  has_row
+}
+
+fn bad_row(file_name: Literal, line: Int, problem: RowProblem) -> settings.Invalid {
+  invalid(file_name, "line {line}: {problem.message}")
 }
 
 fn invalid(file_name: Literal, reason: Str) -> settings.Invalid {

@@ -134,3 +134,14 @@ test "each line is read as its own row, or the file is refused at the first that
   expect_row_per_line([good_header] + rows, is_note_first)
   expect_row_per_line([header] + rows, is_note_first)
 }
+
+test "a line break in a cell is reported where its row begins" {
+  (prefixes, line) = each(
+    ("prefix,carrier,note\n071,safaricom,\"a\rb\"\n", 2),
+    ("prefix,carrier\n071,\"safaricom\n\"\n", 2),
+    ("prefix,carrier,note\n\n071,safaricom,\"\n073,airtel,\n077,telkom,\"new\"\n", 3),
+    ("\nprefix,carrier,\"\r\n\"\n071,safaricom,a\rb\n", 2),
+  )
+  expect problem_with(Files { ..samples.files(), prefixes })
+    == "prefixes.csv: line {line}: {RowProblem.line_break.message}"
+}
