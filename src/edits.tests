@@ -1,7 +1,8 @@
 // These tests run the real main on a copy of example/, and edit it as an operator would.
 import json
 import server/scenarios {
-  checkpoint, reload_config, run_command, start, udp_connect_to, wait, write_bytes, write_file,
+  Checkpoint, checkpoint, reload_config, run_command, start, udp_connect_to, wait, write_bytes,
+  write_file,
 }
 import ./main
 import ./samples { Lookup }
@@ -83,4 +84,32 @@ test "a quoted note may have commas and quotes, or be empty" {
 test "a quoted note may not have a line feed" {
   broken = transfers_with_notes(["\"ported\n twice\"", `"said ""now"""`, `""`])
   expect_refused("transfers.csv", broken, line: 2)
+}
+
+test "a carrier that's spelled in two cases is refused, where the second spelling first appears" {
+  (prefix, line) = each(("072", 4), ("070", 3))
+  expect_refused("prefixes.csv", prefixes.replace("{prefix},saf", "{prefix},Saf"), line)
+}
+
+fn warnings(since: Checkpoint) -> List<Text> {
+  since.log_lines().filter(line => line.contains("WARNING"))
+}
+
+test "each load warns once of each carrier that has no route" {
+  with_example(() => {
+    expect warnings(Checkpoint {}) == []
+    misspelled = prefixes.replace("072,safaricom", "072,safarcom")
+    write_file("data/prefixes.csv", concat([misspelled, "0747,faiba\n0748,faiba\n"]))
+    since = checkpoint()
+    start_server("data")
+    for loads in 1..=2 {
+      logged = warnings(since)
+      expect logged.size == 2 * loads
+      expect logged.count(line => line.contains("safarcom")) == loads
+      expect logged.count(line => line.contains("faiba")) == loads
+      expect look_up("0747000001").ends_with(`"carrier":"faiba","parts":1,"routes":[]}`)
+      reload_config([])
+      wait(2m)
+    }
+  })
 }
