@@ -14,6 +14,10 @@ pub type Directory {
   pub readonly routes: Routes,
   carrier_names: Set<Text> = Set(),
 }
+  // A slip of the shift key never makes two carriers out of one.
+  claim every name in @carrier_names {
+    every other in @carrier_names { name == other or name.lower_ascii() != other.lower_ascii() }
+  }
 
 // The text of each file.
 pub data Files { prefixes: Text, transfers: Text, routes: Text, labels: Text }

@@ -113,3 +113,41 @@ test "each load warns once of each carrier that has no route" {
     }
   })
 }
+
+// The first three have routes.
+table Name    | text: Str {
+  safaricom   | "safaricom"
+  airtel      | "airtel"
+  telkom      | "telkom"
+  shouted     | "AIRTEL"
+  misspelled  | "safarcom"
+  faiba       | "faiba"
+  capitalized | "Faiba"
+  accented    | "équitel"
+  not_ascii   | "Équitel"
+}
+
+test "no number is left without routes in silence, whatever carriers are added" (
+  added: List<Name>,
+) {
+  var text = copy prefixes, seen = Set.of([Name.safaricom, :airtel, :telkom])
+  for index, name in added {
+    text.extend("079{index.zero_pad(7)},{name.text}\n")
+    seen.add(name)
+    if seen.has(:shouted) or seen.has(:faiba) and seen.has(:capitalized) {
+      expect_refused("prefixes.csv", text, line: 9 + index)
+      return
+    }
+  }
+
+  with_example(() => {
+    since = checkpoint()
+    write_file("data/prefixes.csv", text)
+    wait(11s)
+    expect warnings(since).size == seen.size - 3
+    for index, name in added {
+      has_no_route = look_up("079{index.zero_pad(7)}").ends_with(`"routes":[]}`)
+      expect warnings(since).count(line => line.contains(name.text)) == Int(has_no_route)
+    }
+  })
+}
