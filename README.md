@@ -94,6 +94,8 @@ The `--data` folder has four CSV files, in UTF-8. Each needs its header, even if
 
 **A row is one line.** A line feed or a carriage return inside any cell is bad data, even in the header or an ignored column, and is reported at the line where its row begins. So a ditto mark (`"`) is refused. A quoted cell may have commas and doubled quotes. Blank lines are skipped.
 
+**Spell a carrier one way.** Two names in prefixes.csv that differ only in the case of ASCII letters are bad data, which is reported at the first line with the second spelling. Any other slip there could be a new carrier, so it's loaded. But every successful load, at startup too, logs one warning for each carrier that has no route.
+
 So that a reply fits in a datagram, a carrier can have 128 routes, and the name of a route or a carrier can have 64 bytes.
 
 The server reloads the files on SIGHUP, or within about ten seconds of an edit, and keeps answering meanwhile, even if the disk hangs. Without a SIGHUP, it waits until the files have stayed the same for five seconds, so a job that replaces one more often than that has to send the signal. If any row is bad, it logs the file and the line, and keeps all of the last good data. Replace a file by renaming a new one over it, so that it's never read half written. To change several at once, make `--data` a symbolic link and swap that. That's advised, but not required.
@@ -134,6 +136,7 @@ The proofs about texts take as given which characters an alphabet spells, which 
 **The data**
 - A row is accepted just if its cells can be read, the carrier or route that it refers to is known, and it doesn't clash with the rows before it. Which text counts as a prefix is only tested.
 - A row that's accepted is recorded with its own values, and changes nothing else. A repeated transfer is kept once. A label lands on just its own route and carrier, and a carrier has each route once, and at most 128.
+- No two carriers' names differ only in the case of ASCII letters.
 - No datagram can cause a panic while its reply is worked out, and no text in the files can while they're parsed.
 - The server starts catching signals before it loads the data.
 

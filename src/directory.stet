@@ -13,11 +13,15 @@ pub type Directory {
   pub readonly carriers: Carriers,
   pub readonly routes: Routes,
   carrier_names: Set<Text> = Set(),
+  spellings: Map<Text, Text> = Map(),  // each of those names, by its lower case
 }
   // A slip of the shift key never makes two carriers out of one.
   claim every name in @carrier_names {
     every other in @carrier_names { name == other or name.lower_ascii() != other.lower_ascii() }
   }
+
+  claim every name in @carrier_names { @spellings.get(name.lower_ascii()) == name }
+  claim every lower, name in @spellings { @carrier_names.has(name) and name.lower_ascii() == lower }
 
 // The text of each file.
 pub data Files { prefixes: Text, transfers: Text, routes: Text, labels: Text }
@@ -31,6 +35,7 @@ table RowProblem       | message: Str {
   line_break           | "a cell has a line break in it, perhaps after a stray quote"
   bad_prefix           | "the prefix must be the start of a mobile number, such as 071"
   repeated_prefix      | "the prefix is already listed"
+  second_spelling      | "the carrier differs from an earlier one only in the case of its letters"
   unknown_carrier      | "the carrier isn't in prefixes.csv"
   bad_number           | "the number isn't a Kenyan mobile number"
   bad_time             | "the effective time must be like 2026-03-01T00:00:00+03:00"
@@ -133,8 +138,14 @@ fn invalid(file_name: Literal, reason: Str) -> settings.Invalid {
 
 fn Directory.add_prefix(edit self, row: PrefixRow) fails RowProblem {
   spec digits = row.prefix.strip_prefix("0") else row.prefix
+  spec is_second_spelling = any name in old @carrier_names {
+    name != row.carrier and name.lower_ascii() == row.carrier.lower_ascii()
+  }
 
-  claim succeeds == (numbers.is_prefix(digits) and (old self).carriers.allocation(digits) is none)
+  claim succeeds
+    == (numbers.is_prefix(digits)
+      and (old self).carriers.allocation(digits) is none
+      and not is_second_spelling)
   claim if succeeds { @carriers.allocation(digits) == row.carrier }
 
   // It allocates no other prefix, and makes just its own carrier known.
@@ -150,8 +161,20 @@ fn Directory.add_prefix(edit self, row: PrefixRow) fails RowProblem {
 
   // A spreadsheet may have dropped the leading zero.
   prefix = Prefix.of(row.prefix.trim_prefix("0")) else fail :bad_prefix
+  lower = row.carrier.lower_ascii()
+  if @spellings.get(lower) is some(first) and first != row.carrier { fail :second_spelling }
   if not @carriers.add_prefix(prefix, row.carrier) { fail :repeated_prefix }
   @carrier_names.add(row.carrier)
+  @spellings[lower] = row.carrier
+}
+
+// Each of these is either new, or a slip in prefixes.csv.
+pub fn Directory.carriers_without_routes(self) -> List<Text> {
+  claim every name: Text {
+    result.has(name) == (@carrier_names.has(name) and @routes.listed(name).is_empty())
+  }
+
+  @carrier_names.keys().filter(name => not @routes.reaches(name))
 }
 
 // A misspelled carrier would otherwise be a new one, which no message could reach.

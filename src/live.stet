@@ -23,9 +23,15 @@ fn Latest.set(edit self, take latest: Latest) { self = latest }
 
 // Data that's too large for memory only fails the load, and doesn't end the server.
 pub fn load(folder: Path) -> Latest {
-  tasks.isolated(() => read_and_parse(folder)) catch tasks.StopReport(stop) {
+  latest = tasks.isolated(() => read_and_parse(folder)) catch tasks.StopReport(stop) {
     fail error.new(503, "the load was stopped: {stop.reason}")
   }
+
+  for carrier in latest.loaded.value.carriers_without_routes() {
+    Log.line("load: WARNING: the carrier {carrier} has no route. Is it misspelled in prefixes.csv?")
+  }
+
+  latest
 }
 
 fn read_and_parse(folder: Path) -> Latest {

@@ -30,6 +30,10 @@ pub type Routes { by_carrier: Map<Text, List<Route>> = Map() }
 
 pub spec fn Routes.listed(self, carrier: Str) -> [Route] { @by_carrier.get(carrier) else [] }
 
+pub fn Routes.reaches(self, carrier: Str) -> Bool {
+  @by_carrier.get(carrier) is some(routes) and not routes.is_empty()
+}
+
 pub type AddResult = added | repeated | too_many
 
 pub fn Routes.new() -> Routes {
