@@ -1,5 +1,8 @@
 // These tests run the real main on a copy of example/, and edit it as an operator would.
+import file_details
+import io
 import json
+import system
 import server/scenarios {
   Checkpoint, checkpoint, reload_config, run_command, start, udp_connect_to, wait, write_bytes,
   write_file,
@@ -149,5 +152,30 @@ test "no number is left without routes in silence, whatever carriers are added" 
       has_no_route = look_up("079{index.zero_pad(7)}").ends_with(`"routes":[]}`)
       expect warnings(since).count(line => line.contains(name.text)) == Int(has_no_route)
     }
+  })
+}
+
+type Obstacle = missing | unreadable | folder | link_to_nothing | link_to_itself
+
+test "a file that can't be read is named, and isn't said to be changing" {
+  with_example(() => {
+    name = each("prefixes.csv", "labels.csv")
+    path = system.any_path("data/{name}")
+    obstacle = each(Obstacle.all)
+    if obstacle is not :unreadable { io.remove(path) }
+    match obstacle {
+      :missing => {}
+      :unreadable => file_details.chmod(path, 0)
+      :folder => io.make_folders(path)
+      :link_to_nothing => file_details.make_symlink("nothing", path)
+      :link_to_itself => file_details.make_symlink(system.any_path(name), path)
+    }
+
+    since = checkpoint()
+    reload_config([])
+    wait(1s)
+    expect since.was_logged("reload: failed") and since.was_logged(name)
+    wait(2m)
+    expect not since.was_logged("chang") and look_up() == usual_reply
   })
 }

@@ -1,9 +1,11 @@
 // Renames the built server's working folder. Only a real build holds the server to package.stet,
 // which denies it the folder by its new absolute path.
 import exec
+import file_details
 import io
 import net
 import settings
+import system
 import tasks
 
 const request = `{"id":"1","number":"0712345678","label":"DUKA","length":1,"alphabet":"gsm7"}`
@@ -13,9 +15,35 @@ const dearer_reply = `{"reply_to":"1","number":"+254712345678","carrier":"airtel
 
 const example = embed "../example/"
 
-fn start_server(port: net.Port) -> exec.Child {
+// Each way of naming the data from inside app/, and the folder there that it leads to.
+table Layout     | argument: Str  | folder: Str {
+  plain          | "data"         | "data"
+  dotted         | "./data/"      | "data"
+  working_folder | "."            | "."
+  link           | "current"      | "v1"
+  below_link     | "current/data" | "v1/data"
+}
+
+fn Layout.path(self, top: Str, name: Str) -> Path { system.any_path("{top}/{@folder}/{name}") }
+
+// With `has_linked_files`, the folder is laid out as Kubernetes does it.
+fn Layout.save_example(self, has_linked_files: Bool) {
+  io.make_folders(@path("app", "..first"))
+  file_details.make_symlink("v1", "app/current")
+  file_details.make_symlink("..first", @path("app", "..data"))
+  for (name, contents) in example {
+    if has_linked_files {
+      io.save(@path("app", "..first/{name}"), contents)
+      file_details.make_symlink(system.any_path("..data/{name}"), @path("app", name))
+    } else {
+      io.save(@path("app", name), contents)
+    }
+  }
+}
+
+fn start_server(port: net.Port, layout: Layout) -> exec.Child {
   program = Env.get("PROGRAM") else panic("PROGRAM isn't set")
-  command = exec.any_program(program, ["--listen", "127.0.0.1:{port}", "--data", "data"])
+  command = exec.any_program(program, ["--listen", "127.0.0.1:{port}", "--data", layout.argument])
   :started(server) = exec.start(command, exec.Start {
     folder: "app",
     output: :pipe,
@@ -49,13 +77,12 @@ fn hang_up(server: exec.Child) {
   if Exec.signal(server, :hup, false) is not :done { panic("couldn't send SIGHUP") }
 }
 
-fn check_rename(port: net.Port, is_signaled: Bool) {
-  io.make_folders("app/data")
-  for (name, contents) in example { io.save("app/data/{name}", contents) }
-  server = start_server(port)
+fn check_rename(port: net.Port, layout: Layout, has_linked_files: Bool, is_signaled: Bool) {
+  layout.save_example(has_linked_files)
+  server = start_server(port, layout)
 
   io.rename("app", "renamed")
-  routes: Path = "renamed/data/routes.csv"
+  routes = layout.path("renamed", "routes.csv")
   io.save(routes, io.read(routes).replace(",35,", ",99,"))
   if is_signaled { hang_up(server) }
   if wait_for_reloads(1) != "reload: done\n" { panic("the reload didn't go cleanly") }
@@ -76,6 +103,11 @@ fn check_rename(port: net.Port, is_signaled: Bool) {
 
 fn main() {
   port = settings.port("PORT") else panic("PORT isn't set")
-  check_rename(port, is_signaled: true)
-  check_rename(port, is_signaled: false)
+  for layout in Layout.all {
+    for has_linked_files in [false, true] {
+      check_rename(port, layout, has_linked_files, is_signaled: true)
+    }
+  }
+
+  check_rename(port, :plain, has_linked_files: false, is_signaled: false)
 }
