@@ -100,6 +100,8 @@ So that a reply fits in a datagram, a carrier can have 128 routes, and the name 
 
 The server reloads the files on SIGHUP, or within about ten seconds of an edit, and keeps answering meanwhile, even if the disk hangs. Without a SIGHUP, it waits until the files have stayed the same for five seconds, so a job that replaces one more often than that has to send the signal. If any row is bad, it logs the file and the line, and keeps all of the last good data. Replace a file by renaming a new one over it, so that it's never read half written. To change several at once, make `--data` a symbolic link and swap that. That's advised, but not required.
 
+A relative `--data` means that path in the server's working folder, whatever that folder is now called. **A deployment that replaces the whole working folder needs an absolute `--data`,** or the server stays with the folder that was moved aside.
+
 The exit code is 0 after SIGTERM, 2 for a bad option or bad data at startup, and 1 for any other failure, such as a file that can't be read.
 
 With a million transfers, it started in 0.6 s and answered about 70,000 lookups a second on loopback. It held about 310 MB, and 460 MB during a reload, which needed a memory limit of 600 MB. That limit is the container's or the machine's, unless `STET_MEMORY` sets a lower one, as it should on a shared machine. A reload that doesn't fit is logged, and the last good data is kept.

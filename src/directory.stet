@@ -1,6 +1,5 @@
 // All that lookups read, and the operator's CSV files that it comes from.
 import csv
-import io
 import settings
 import system
 import time
@@ -46,17 +45,29 @@ table RowProblem       | message: Str {
   unknown_route        | "routes.csv has no such route to this carrier"
 }
 
-pub fn file_paths(folder: Path) -> [Path; 4] {
-  ["{folder}/prefixes.csv", "{folder}/transfers.csv", "{folder}/routes.csv", "{folder}/labels.csv"]
+pub table DataFile | file_name: Literal {
+  prefixes         | "prefixes.csv"
+  transfers        | "transfers.csv"
+  routes           | "routes.csv"
+  labels           | "labels.csv"
 }
 
-pub fn read_files(folder: Path) -> Files {
-  [prefixes_path, transfers_path, routes_path, labels_path] = file_paths(folder)
+// These are spelled out so that `stet check` can see that package.stet allows them.
+pub fn DataFile.path(self, folder: Path) -> Path {
+  match self {
+    :prefixes => "{folder}/prefixes.csv"
+    :transfers => "{folder}/transfers.csv"
+    :routes => "{folder}/routes.csv"
+    :labels => "{folder}/labels.csv"
+  }
+}
+
+pub fn read_files<E>(read_file: fn(DataFile) -> List<u8> fails E) -> Files {
   Files {
-    prefixes: as_text("prefixes.csv", io.read(prefixes_path)),
-    transfers: as_text("transfers.csv", io.read(transfers_path)),
-    routes: as_text("routes.csv", io.read(routes_path)),
-    labels: as_text("labels.csv", io.read(labels_path)),
+    prefixes: as_text("prefixes.csv", read_file(:prefixes)),
+    transfers: as_text("transfers.csv", read_file(:transfers)),
+    routes: as_text("routes.csv", read_file(:routes)),
+    labels: as_text("labels.csv", read_file(:labels)),
   }
 }
 

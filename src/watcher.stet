@@ -3,8 +3,9 @@
 import cores
 import net
 import tasks
+import ./data_folder { Version }
 import ./directory
-import ./live { Live, Version }
+import ./live { Live }
 
 const check_interval = 5s
 const retry_interval = 1m
@@ -58,10 +59,11 @@ fn reload(folder: Path) {
   before = Live.version()
   Live.set(live.load(folder))
   Log.line("reload: done")
-  for index, path in directory.file_paths(folder) {
+  for index, file in directory.DataFile.all {
     if before[index] is some(was)
         and Live.version()[index] is some(now)
         and now.size < was.size / 2 {
+      path = file.path(folder)
       Log.line(
         "reload: WARNING: {path} had {was.size} bytes and now has {now.size}. Was it truncated?"
       )
