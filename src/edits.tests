@@ -179,3 +179,47 @@ test "a file that can't be read is named, and isn't said to be changing" {
     expect not since.was_logged("chang") and look_up() == usual_reply
   })
 }
+
+// The number that's looked up comes last, so a file that's cut short loses its transfer.
+fn many_transfers() -> Text {
+  var text = "number,carrier,effective\n"
+  for index in 1..=70 {
+    text += "0722{index.zero_pad(6)},airtel,2025-03-01T00:00:00Z\n"
+  }
+
+  text + "0712345678,airtel,2025-03-01T00:00:00Z\n"
+}
+
+fn expect_usual_reply_for(seconds: Int) {
+  for _ in 0..seconds {
+    wait(1s)
+    expect look_up() == usual_reply
+  }
+}
+
+// Takes seven seconds over the transfers, which should change no reply.
+fn export_slowly(folder: Str) {
+  var written = ""
+  for line in many_transfers().lines() {
+    written += "{line}\n"
+    write_file("{folder}/transfers.csv", written)
+    wait(100ms)
+  }
+
+  expect_usual_reply_for(20)
+}
+
+test "a file that's being written isn't loaded, though all four are new" {
+  with_example(() => {
+    write_file("data/transfers.csv", many_transfers())
+    start_server("data")
+    if each(true, false) {
+      io.rename("data", "aside")
+    } else {
+      for name in io.list_names("data") { io.remove("data/{name}") }
+    }
+
+    write_example("data")
+    export_slowly("data")
+  })
+}
