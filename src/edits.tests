@@ -4,8 +4,8 @@ import io
 import json
 import system
 import server/scenarios {
-  Checkpoint, checkpoint, reload_config, run_command, start, udp_connect_to, wait, write_bytes,
-  write_file,
+  Checkpoint, checkpoint, reload_config, run_command, set_disk_fault, start, udp_connect_to, wait,
+  write_bytes, write_file,
 }
 import ./main
 import ./samples { Lookup }
@@ -220,6 +220,166 @@ test "a file that's being written isn't loaded, though all four are new" {
     }
 
     write_example("data")
+    export_slowly("data")
+  })
+}
+
+// Each way of reaching the data, with the link that an operator would swap.
+table Layout          | argument: Str        | swapped: Str   | parent: Str | below: Str {
+  plain               | "v0"                 | "unused"       | ""          | ""
+  link                | "current"            | "current"      | ""          | ""
+  link_with_slash     | "./current/"         | "current"      | ""          | ""
+  absolute_link       | "/here/current"      | "current"      | ""          | ""
+  below_link          | "current/data"       | "current"      | ""          | "/data"
+  absolute_below_link | "/here/current/data" | "current"      | ""          | "/data"
+  link_to_link        | "outer"              | "current"      | ""          | "/data"
+  kubernetes          | "mount"              | "mount/..data" | "mount/"    | ""
+}
+
+fn Layout.folder(self, version: Int) -> Text { "{@parent}v{version}{@below}" }
+
+fn make_link(at: Str, target: Str) {
+  file_details.make_symlink(system.any_path(target), "next")
+  io.rename("next", system.any_path(at))
+}
+
+fn Layout.swap_to(self, version: Int) { make_link(@swapped, "v{version}") }
+
+fn with_layout(layout: Layout, scenario: fn()) {
+  scenarios.run(main.main, autostart: false, () => {
+    write_example(layout.folder(0))
+    layout.swap_to(0)
+    make_link("outer", "current/data")
+    if layout is :kubernetes {
+      for name in io.list_names("mount/v0") { make_link("mount/{name}", "..data/{name}") }
+    }
+
+    start_server(layout.argument)
+    scenario()
+  })
+}
+
+fn routes_at(price: Int) -> List<u8> { routes.replace(",35,", ",{price},") }
+
+fn budget_price() -> Int? {
+  reply = json.parse(look_up())
+  for offer in reply.at("routes").items() {
+    if offer.at("route").text() == "budget" { return offer.at("price").int() }
+  }
+
+  none
+}
+
+type Edit = in_place | renamed_over | all_rewritten | folder_replaced
+
+fn Edit.set_price(self, folder: Str, price: Int) {
+  path = system.any_path(folder)
+  match self {
+    :in_place => {}
+    :renamed_over => io.save("{path}/routes.csv", routes_at(price))
+    :all_rewritten => {
+      for name in io.list_names(path) { io.remove("{path}/{name}") }
+      write_example(folder)
+    }
+    :folder_replaced => {
+      io.rename(path, "aside-{price}")
+      write_example(folder)
+    }
+  }
+
+  io.open_to_write("{path}/routes.csv").write_at(0, routes_at(price))
+}
+
+type Pause = Int where 0 <= it <= 24
+
+test "however the files are edited, they're loaded once they've stood for five seconds" (
+  layout: Layout,
+  edits: List<(Edit, Pause)>,
+) {
+  with_layout(layout, () => {
+    var price = 35, served = budget_price()
+    for (how, half_seconds) in edits {
+      price += 1
+      how.set_price(layout.folder(0), price)
+      edited = checkpoint()
+      for _ in 0..half_seconds {
+        wait(500ms)
+        found = budget_price()
+        age = Duration.from_ms(checkpoint().at - edited.at)
+        expect found == served or found == price and age >= 5s
+        expect found == price or age < 11s
+        served = found
+      }
+    }
+  })
+}
+
+test "a file that starts to change as its reload begins isn't loaded" {
+  with_example(() => {
+    write_file("data/transfers.csv", many_transfers())
+    wait(9s)
+
+    // This lets the second check through a file at a time, and then the reload.
+    names = ["prefixes", "transfers", "routes", "labels"]
+    for step in 0..each(1..20) {
+      set_disk_fault(:stalled("data/{names[step % 4]}.csv"), optional: true)
+      wait(if step == 0 { 2s } else { 10ms })
+    }
+
+    write_file("data/transfers.csv", "number,carrier,effective\n")
+    set_disk_fault(:ok)
+    expect_usual_reply_for(4)
+  })
+}
+
+test "a link that's swapped often is followed, wherever it is" {
+  layout = each(Layout.all[1..])
+
+  // With two folders, every check finds the link where it was.
+  folder_count = if layout.below == "" and layout.parent == "" { each(2, 100) } else { 100 }
+  with_layout(layout, () => {
+    wait(1s)
+    for swaps in 1..=12 {
+      folder = layout.folder(swaps % folder_count)
+      write_example(folder)
+      Edit.folder_replaced.set_price(folder, 35 + swaps)
+      layout.swap_to(swaps % folder_count)
+      wait(2500ms)
+      expect budget_price() is some(price) and price >= 35 + swaps - 2
+    }
+  })
+}
+
+test "a swap doesn't excuse the edits that follow it" {
+  layout = each(Layout.all[1..])
+  with_layout(layout, () => {
+    if each(true, false) { write_example(layout.folder(1)) }
+    layout.swap_to(1)
+    if each(true, false) { wait(5s) } else { reload_config([]) }
+    wait(1s)
+    write_example(layout.folder(1))
+    Edit.folder_replaced.set_price(layout.folder(1), 35)
+    export_slowly(layout.folder(1))
+  })
+}
+
+test "a folder that takes a link's place isn't a swap" {
+  layout = each(Layout.link, Layout.below_link)
+  with_layout(layout, () => {
+    io.remove("current")
+    write_example(layout.argument)
+    export_slowly(layout.argument)
+  })
+}
+
+test "swapping one file's link doesn't hurry the others" {
+  with_example(() => {
+    write_file("data/first.csv", routes)
+    write_file("data/second.csv", routes)
+    make_link("data/routes.csv", "first.csv")
+    start_server("data")
+    make_link("data/routes.csv", "second.csv")
+    io.remove("data/transfers.csv")
     export_slowly("data")
   })
 }
