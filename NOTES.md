@@ -31,6 +31,8 @@
 - Rows may be in any order. A repeated transfer or label is harmless, but a repeated prefix, or a route that's listed twice for a carrier, is refused.
 - A prefix may lack its leading zero. Spaces around an unquoted cell are ignored. So are extra columns, but no two columns may have the same name.
 - Each data file has to be a regular file, or a link to one inside the data folder.
+- A swapped link skips the wait just for the files that it replaces. A link that appears, or a folder that takes a link's place, isn't a swap.
+- The server may not look at a link on the way to `--data`, so it goes by where the path leads. For a relative path it compares just the last names, as many as were written, since a renamed working folder changes the rest. So with `--data current/data`, a swap from `v1` to `v2` is seen, but one from `v1/app` to `v2/app` waits like an edit.
 - If the files change while they're read, they're read again. After five such reads the load fails, and at startup the server exits with 1.
 - A failed reload is tried again about once a minute. A file that has shrunk by more than half is loaded, with a warning in the log.
 - A SIGHUP or a SIGTERM during startup is acted on once the data has loaded.

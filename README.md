@@ -98,7 +98,12 @@ The `--data` folder has four CSV files, in UTF-8. Each needs its header, even if
 
 So that a reply fits in a datagram, a carrier can have 128 routes, and the name of a route or a carrier can have 64 bytes.
 
-The server reloads the files on SIGHUP, or within about ten seconds of an edit, and keeps answering meanwhile, even if the disk hangs. Without a SIGHUP, it waits until the files have stayed the same for five seconds, so a job that replaces one more often than that has to send the signal. If any row is bad, it logs the file and the line, and keeps all of the last good data. Replace a file by renaming a new one over it, so that it's never read half written. To change several at once, make `--data` a symbolic link and swap that. That's advised, but not required.
+### Reloading
+The server reloads the files on SIGHUP, or within about ten seconds of an edit, and keeps answering meanwhile, even if the disk hangs. If any row is bad, it logs the file and the line, and keeps all of the last good data.
+
+**A file is loaded only once it has stayed the same for five seconds,** however many files are new. One busy file holds back the others until a SIGHUP, and the log says so. So a job that replaces one more often than that has to send the signal.
+
+**Startup, a SIGHUP and a swapped link skip that wait,** and take the files as finished. A file that's cut short can't be told from a whole one, if its last row can be read. So replace a file by renaming a new one over it. To change several at once, make `--data` a symbolic link and swap that, as often as you like. That's advised, but not required. The link may also be on the way to `--data`, or inside it as in Kubernetes.
 
 A relative `--data` means that path in the server's working folder, whatever that folder is now called. **A deployment that replaces the whole working folder needs an absolute `--data`,** or the server stays with the folder that was moved aside.
 

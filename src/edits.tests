@@ -383,3 +383,13 @@ test "swapping one file's link doesn't hurry the others" {
     export_slowly("data")
   })
 }
+
+test "renaming the working folder isn't a swap" {
+  layout = each(Layout.all.filter(each => not each.argument.starts_with("/")))
+  with_layout(layout, () => {
+    io.rename("/here", "/renamed")
+    expect io.real_path(".") == "/renamed"
+    Edit.folder_replaced.set_price(layout.folder(0), 35)
+    export_slowly(layout.folder(0))
+  })
+}

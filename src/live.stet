@@ -15,9 +15,10 @@ fn Latest.version(self) -> Version { @source }
 
 fn Latest.set(edit self, take latest: Latest) { self = latest }
 
-// Data that's too large for memory only fails the load, and doesn't end the server.
-pub fn load(folder: Path) -> Latest {
-  latest = tasks.isolated(() => read_and_parse(folder)) catch tasks.StopReport(stop) {
+// Data that's too large for memory only fails the load, and doesn't end the server. Given an
+// `earlier` version, it loads only files that have settled since then.
+pub fn load(folder: Path, earlier: Version?) -> Latest {
+  latest = tasks.isolated(() => read_and_parse(folder, earlier)) catch tasks.StopReport(stop) {
     fail error.new(503, "the load was stopped: {stop.reason}")
   }
 
@@ -28,13 +29,17 @@ pub fn load(folder: Path) -> Latest {
   latest
 }
 
-fn read_and_parse(folder: Path) -> Latest {
+fn read_and_parse(folder: Path, earlier: Version?) -> Latest {
   (files, source) = cores.without_blocking(() => data_folder.read_one_version(folder))
+  if earlier is some(version) and not source.is_settled_since(version) {
+    fail error.new(503, "a data file changed again just as it was read")
+  }
+
   Latest { loaded: parse(files), source }
 }
 
 pub fn version_of(folder: Path) -> Version {
-  cores.without_blocking(() => data_folder.stat_files(folder))
+  cores.without_blocking(() => data_folder.version_of(folder))
 }
 
 fn parse(files: Files) -> Frozen<Directory> {

@@ -71,12 +71,12 @@ fn reload_until_stopped(folder: Path) {
 // The exit code is 2 for a bad option or bad data, and 1 for any other failure.
 fn main() -> u8 {
   // Signals are caught from `begin` on. Otherwise a SIGHUP would end a server that's still loading.
-  claim before live.load(_) { serving.begin returned _ }
+  claim before live.load(_, _) { serving.begin returned _ }
 
   options = cli.read<Options>("route-lookup")
   folder = options.data.path()
   _serving = serving.begin()
-  with Live = live.load(folder) {
+  with Live = live.load(folder, earlier: none) {
     socket = net.listen_udp(options.listen.host, options.listen.port)
     port = LocalPort.of_socket(socket) else panic("an open UDP socket has a port")
     Console.line("listening on {options.listen.line_with_port(port)}")

@@ -20,19 +20,25 @@ pub fn keep_fresh(folder: Path) {
     current = live.version_of(folder) catch cores.Interrupted(_) { return }
     if tasks.is_canceled() { return }
 
-    unsettled_checks = if is_settled(previous, current) { 0 } else { unsettled_checks + 1 }
+    unsettled_checks = if current.is_settled_since(previous) { 0 } else { unsettled_checks + 1 }
     if unsettled_checks == checks_before_warning {
       Log.line("reload: a file keeps changing, and is only read once it settles, or on SIGHUP")
     }
 
-    if current != previous { retry_at = Clock.monotonic() }
-    is_due = current != Live.version() and unsettled_checks == 0 and retry_at <= Clock.monotonic()
+    if not current.has_same_files(previous) { retry_at = Clock.monotonic() }
+    is_due = not current.has_same_files(Live.version())
+      and unsettled_checks == 0
+      and retry_at <= Clock.monotonic()
     if is_asked or is_due {
-      reload(folder) catch e {
+      reload(folder, earlier: if is_asked { none } else { previous }) catch e {
         if tasks.is_canceled() { return }
         Log.line("reload: failed, so the last good value is kept: {e}")
         retry_at = Clock.monotonic() + retry_interval
+        continue
       }
+
+      // If the load met a later swap than the check did, that mustn't excuse the next edit too.
+      current = Live.version()
     }
   }
 }
@@ -44,24 +50,13 @@ fn wait_for_hangup(edit seen: Int) -> Bool {
   true
 }
 
-// An edit may still be under way until two checks agree. A swapped link replaces every file at
-// once.
-fn is_settled(previous: Version, current: Version) -> Bool {
-  for index, stat in current {
-    is_replaced = stat is some(now) and previous[index] is some(was) and not now.is_same_file(was)
-    if not is_replaced { return current == previous }
-  }
-
-  true
-}
-
-fn reload(folder: Path) {
-  before = Live.version()
-  Live.set(live.load(folder))
+fn reload(folder: Path, earlier: Version?) {
+  before = Live.version().stats
+  Live.set(live.load(folder, earlier))
   Log.line("reload: done")
   for index, file in directory.DataFile.all {
     if before[index] is some(was)
-        and Live.version()[index] is some(now)
+        and Live.version().stats[index] is some(now)
         and now.size < was.size / 2 {
       path = file.path(folder)
       Log.line(
