@@ -393,3 +393,25 @@ test "renaming the working folder isn't a swap" {
     export_slowly(layout.folder(0))
   })
 }
+
+// As `cp -p` does, from a file with the same time.
+fn overwrite_keeping_time(path: Path, contents: [u8]) {
+  before = io.stat(path) else panic("the file is there")
+  io.open_to_write(path).write_at(0, contents)
+  file_details.set_times(path, before.modified, before.modified)
+  expect io.stat(path) == before
+}
+
+test "an edit that keeps a file's size and time is loaded, once" {
+  with_example(() => {
+    overwrite_keeping_time("data/routes.csv", routes_at(99))
+    wait(90s)
+    expect look_up().ends_with(
+      `[{"route":"direct","price":60,"total":60},{"route":"budget","price":99,"total":99}]}`
+    )
+
+    since = checkpoint()
+    wait(3m)
+    expect since.log_lines() == []
+  })
+}
