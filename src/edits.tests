@@ -270,12 +270,13 @@ fn budget_price() -> Int? {
   none
 }
 
-type Edit = in_place | renamed_over | all_rewritten | folder_replaced
+type Edit = in_place | renamed_over | all_rewritten | folder_replaced | same_size_and_time
 
 fn Edit.set_price(self, folder: Str, price: Int) {
   path = system.any_path(folder)
   match self {
     :in_place => {}
+    :same_size_and_time => return overwrite_keeping_time("{path}/routes.csv", routes_at(price))
     :renamed_over => io.save("{path}/routes.csv", routes_at(price))
     :all_rewritten => {
       for name in io.list_names(path) { io.remove("{path}/{name}") }
@@ -294,10 +295,16 @@ type Pause = Int where 0 <= it <= 24
 
 test "however the files are edited, they're loaded once they've stood for five seconds" (
   layout: Layout,
+  idle: Pause,
   edits: List<(Edit, Pause)>,
 ) {
   with_layout(layout, () => {
-    var price = 35, served = budget_price()
+    // Every price has as many digits as this.
+    var price = 100_000
+    reload_config([("{layout.folder(0)}/routes.csv", routes_at(price))])
+    wait(1s + 3s * idle)
+
+    var served = budget_price()
     for (how, half_seconds) in edits {
       price += 1
       how.set_price(layout.folder(0), price)
@@ -307,10 +314,16 @@ test "however the files are edited, they're loaded once they've stood for five s
         found = budget_price()
         age = Duration.from_ms(checkpoint().at - edited.at)
         expect found == served or found == price and age >= 5s
-        expect found == price or age < 11s
+        expect found == price or age < 11s or how is :same_size_and_time
         served = found
       }
     }
+
+    wait(90s - 500ms * (edits.last()?.1 else 0))
+    expect budget_price() == price
+    since = checkpoint()
+    wait(3m)
+    expect since.log_lines() == []
   })
 }
 
@@ -413,5 +426,46 @@ test "an edit that keeps a file's size and time is loaded, once" {
     since = checkpoint()
     wait(3m)
     expect since.log_lines() == []
+  })
+}
+
+test "in any file, a slip that keeps its size and time is logged, and its mending is loaded" {
+  name = each("prefixes.csv", "transfers.csv", "routes.csv", "labels.csv")
+  path = system.any_path("data/{name}")
+  with_example(() => {
+    // The edits come after more blank lines than one read takes in.
+    padded = concat([io.read(path), "\n".repeat(300_000)])
+    write_file("data/{name}", concat([padded, "\n\n"]))
+    start_server("data")
+    for (ending, outcome) in [("?\n", "kept: {name}"), ("\r\n", "reload: done")] {
+      since = checkpoint()
+      overwrite_keeping_time(path, concat([padded, ending]))
+      wait(90s)
+      expect since.was_logged(outcome) and look_up() == usual_reply
+    }
+  })
+}
+
+test "a new mode, a backup's hard link or a link that's made again causes no reload" {
+  with_layout(:link, () => {
+    since = checkpoint()
+    file_details.chmod("v0/routes.csv", 0o400)
+    file_details.make_hard_link("v0/labels.csv", "backup")
+    Layout.link.swap_to(0)
+    wait(3m)
+    expect since.log_lines() == []
+  })
+}
+
+test "if a disk that hangs holds back an edit, the log says so" {
+  with_example(() => {
+    since = checkpoint()
+    write_file("data/routes.csv", routes_at(99))
+    set_disk_fault(:stalled("data/labels.csv"))
+    wait(90s)
+    expect since.log_lines().size == 1 and since.was_logged("the disk")
+    set_disk_fault(:ok)
+    wait(11s)
+    expect budget_price() == 99
   })
 }
