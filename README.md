@@ -101,6 +101,8 @@ So that a reply fits in a datagram, a carrier can have 128 routes, and the name 
 ### Reloading
 The server reloads the files on SIGHUP, or within about ten seconds of an edit, and keeps answering meanwhile, even if the disk hangs. If any row is bad, it logs the file and the line, and keeps all of the last good data.
 
+An edit that keeps a file's size and time, as `cp -p` can, is loaded within 90 seconds, since the server reads through the files once a minute and compares their checksums. Files that haven't changed cause no reload. If a read takes over 20 seconds, as when the disk hangs, that's logged.
+
 **A file is loaded only once it has stayed the same for five seconds,** however many files are new. One busy file holds back the others until a SIGHUP, and the log says so. So a job that replaces one more often than that has to send the signal.
 
 **Startup, a SIGHUP and a swapped link skip that wait,** and take the files as finished. A file that's cut short can't be told from a whole one, if its last row can be read. So replace a file by renaming a new one over it. To change several at once, make `--data` a symbolic link and swap that, as often as you like. That's advised, but not required. The link may also be on the way to `--data`, or inside it as in Kubernetes.

@@ -2,49 +2,66 @@
 // real path can't serve for that, since package.stet denies it once the working folder is renamed.
 import error
 import io
+import runtime
+import xxh
 import ./directory { DataFile, Files }
 import ./links { Links }
 
 const max_reads = 5
 
-// The lists have an item for each file, which is none if the file can't be reached.
-pub data Version {
-  stats: List<io.Stat?>,
-  targets: List<Text?>,  // where in the folder each leads, or none if it's not a link
+// What's known without reading the files. Each list has an item for each file.
+pub data Listing {
+  stats: List<io.Stat?>,  // none if it can't be reached
+  targets: List<Text?>,   // where in the folder it leads, if it's a link
   links: Links,
 }
 
-pub fn Version.has_same_files(self, other: Version) -> Bool { @stats == other.stats }
+// An edit can keep a file's size and time, and then only its checksum differs.
+pub data Version { listing: Listing, checksums: List<u64?> }
+
+pub fn Version.has_same_files(self, other: Version) -> Bool {
+  @listing.stats == other.listing.stats and @checksums == other.checksums
+}
 
 // A file may still be being written unless it has stood since `earlier`, or a swapped link has
 // brought it in whole.
 pub fn Version.is_settled_since(self, earlier: Version) -> Bool {
-  for index, stat in @stats {
-    is_swapped = @links.is_swapped_since(earlier.links)
-      or links.are_different(@targets[index], earlier.targets[index])
-    is_replaced =
-      stat is some(now) and earlier.stats[index] is some(was) and not now.is_same_file(was)
-    has_stood = stat == earlier.stats[index]
-    if not (has_stood or is_swapped and is_replaced) { return false }
+  for index, stat in @listing.stats {
+    has_stood =
+      stat == earlier.listing.stats[index] and @checksums[index] == earlier.checksums[index]
+    if not has_stood and not @listing.is_swapped_since(earlier.listing, index) { return false }
   }
 
   true
 }
 
+fn Listing.is_swapped_since(self, earlier: Listing, index: Int) -> Bool {
+  is_replaced =
+    @stats[index] is some(now) and earlier.stats[index] is some(was) and not now.is_same_file(was)
+  has_new_target = links.are_different(@targets[index], earlier.targets[index])
+  is_replaced and (has_new_target or @links.is_swapped_since(earlier.links))
+}
+
 pub fn read_one_version(folder: Path) -> (Files, Version) {
   for _ in 0..max_reads {
     opened = io.Folder.open_to_read(folder)
-    source = version_in(folder, opened)
+    listing = list_in(folder, opened)
     files = directory.read_files(file => read_file(folder, opened, file)) catch e {
       // The operator may have swapped the link, and then removed the folder that was being read.
-      if not version_of(folder).has_same_files(source) { continue }
+      if has_changed(folder, listing) { continue }
       fail e
     }
 
-    if version_of(folder).has_same_files(source) { return (files, source) }
+    if has_changed(folder, listing) { continue }
+    checksums: List<u64?> = DataFile.all.map(file => xxh.xxh64(files.text_of(file)))
+    return (files, Version { listing, checksums })
   }
 
   fail error.new(503, "the data files keep changing")
+}
+
+fn has_changed(folder: Path, since: Listing) -> Bool {
+  list_in(folder, io.Folder.open_to_read(folder)).stats != since.stats
 }
 
 fn read_file(folder: Path, opened: io.Folder, file: DataFile) -> List<u8> {
@@ -54,22 +71,40 @@ fn read_file(folder: Path, opened: io.Folder, file: DataFile) -> List<u8> {
   }
 }
 
-// If a file can't be reached, reading it says why.
-pub fn version_of(folder: Path) -> Version {
-  version_in(folder, io.Folder.open_to_read(folder)) catch _ {
-    Version {
-      stats: DataFile.all.map(_ => none),
-      targets: DataFile.all.map(_ => none),
-      links: Links.to(folder),
-    }
+// If the files look as they did in `recent`, they aren't read again. If one can't be reached,
+// loading it says why.
+pub fn version_of(folder: Path, recent: Version?) -> Version {
+  opened = io.Folder.open_to_read(folder) catch _ {
+    listing = Listing { stats: all_none(), targets: all_none(), links: Links.to(folder) }
+    return Version { listing, checksums: all_none() }
   }
+
+  listing = list_in(folder, opened)
+  if recent is some(known) and known.listing.stats == listing.stats {
+    return Version { ..known, listing }
+  }
+
+  checksums = DataFile.all.map(file => checksum(folder, opened, file) catch _ { none })
+  Version { listing, checksums }
 }
 
-fn version_in(folder: Path, opened: io.Folder) -> Version {
+fn all_none<T: Owned>() -> List<T?> { DataFile.all.map(_ => none) }
+
+// Returns none for a file that's too large to load, which could take hours to read through.
+fn checksum(folder: Path, opened: io.Folder, file: DataFile) -> u64? {
+  contents = opened.open(link_target(folder, opened, file) else file.file_name)
+  if runtime.read(:memory_limit) is some(limit) and contents.size() > limit { return none }
+
+  var hash = xxh.Xxh64.new()
+  contents.read_with(chunk => hash.add(chunk))
+  hash.digest()
+}
+
+fn list_in(folder: Path, opened: io.Folder) -> Listing {
   targets = DataFile.all.map(file => link_target(folder, opened, file) catch _ { none })
   stats =
     DataFile.all.map(file => opened.stat(targets[Int(file)] else file.file_name) catch _ { none })
-  Version { stats, targets, links: Links.to(folder) }
+  Listing { stats, targets, links: Links.to(folder) }
 }
 
 // An open folder follows no link by itself. Returns none if the file isn't one.

@@ -62,6 +62,15 @@ pub fn DataFile.path(self, folder: Path) -> Path {
   }
 }
 
+pub fn Files.text_of(self, file: DataFile) -> Str {
+  match file {
+    :prefixes => @prefixes
+    :transfers => @transfers
+    :routes => @routes
+    :labels => @labels
+  }
+}
+
 pub fn read_files<E>(read_file: fn(DataFile) -> List<u8> fails E) -> Files {
   Files {
     prefixes: as_text("prefixes.csv", read_file(:prefixes)),

@@ -469,3 +469,14 @@ test "if a disk that hangs holds back an edit, the log says so" {
     expect budget_price() == 99
   })
 }
+
+test "an edit that keeps a file's size and time starts the wait again" {
+  with_example(() => {
+    write_file("data/routes.csv", routes_at(36))
+    wait(9s)
+    overwrite_keeping_time("data/routes.csv", routes_at(99))
+    expect_usual_reply_for(5)
+    wait(6s)
+    expect budget_price() == 99
+  })
+}

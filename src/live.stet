@@ -38,8 +38,8 @@ fn read_and_parse(folder: Path, earlier: Version?) -> Latest {
   Latest { loaded: parse(files), source }
 }
 
-pub fn version_of(folder: Path) -> Version {
-  cores.without_blocking(() => data_folder.version_of(folder))
+pub fn version_of(folder: Path, recent: Version?) -> Version {
+  cores.without_blocking(() => data_folder.version_of(folder, recent))
 }
 
 fn parse(files: Files) -> Frozen<Directory> {

@@ -8,16 +8,24 @@ import ./directory
 import ./live { Live }
 
 const check_interval = 5s
-const retry_interval = 1m
 const checks_before_warning = 5
+const time_before_warning = 20s
+
+// How often files that look the same are read, to find a hidden edit or to retry a failed load.
+const reread_interval = 1m
 
 // Reloads after an edit or a SIGHUP, until it's canceled.
 pub fn keep_fresh(folder: Path) {
-  var hangups = 0, current = Live.version(), unsettled_checks = 0, retry_at = Clock.monotonic()
+  var hangups = 0, current = Live.version(), unsettled_checks = 0
+  var reread_at = Clock.monotonic() + reread_interval
   loop {
     is_asked = wait_for_hangup(edit hangups)
     previous = current
-    current = live.version_of(folder) catch cores.Interrupted(_) { return }
+    recent: Version? = if Clock.monotonic() < reread_at { previous } else { none }
+    current = warn_if_slow(() => live.version_of(folder, recent)) catch cores.Interrupted(_) {
+      return
+    }
+
     if tasks.is_canceled() { return }
 
     unsettled_checks = if current.is_settled_since(previous) { 0 } else { unsettled_checks + 1 }
@@ -25,15 +33,17 @@ pub fn keep_fresh(folder: Path) {
       Log.line("reload: a file keeps changing, and is only read once it settles, or on SIGHUP")
     }
 
-    if not current.has_same_files(previous) { retry_at = Clock.monotonic() }
-    is_due = not current.has_same_files(Live.version())
-      and unsettled_checks == 0
-      and retry_at <= Clock.monotonic()
+    was_reread = recent is none or not current.has_same_files(previous)
+    if was_reread {
+      reread_at = Clock.monotonic() + if unsettled_checks == 0 { reread_interval } else { 0s }
+    }
+
+    is_due = was_reread and unsettled_checks == 0 and not current.has_same_files(Live.version())
     if is_asked or is_due {
       reload(folder, earlier: if is_asked { none } else { previous }) catch e {
         if tasks.is_canceled() { return }
         Log.line("reload: failed, so the last good value is kept: {e}")
-        retry_at = Clock.monotonic() + retry_interval
+        reread_at = Clock.monotonic() + reread_interval
         continue
       }
 
@@ -41,6 +51,15 @@ pub fn keep_fresh(folder: Path) {
       current = Live.version()
     }
   }
+}
+
+// Otherwise a disk that hangs would hold back edits with nothing logged.
+fn warn_if_slow<R: Owned, E>(work: fn() -> R fails E) -> R fails E {
+  tasks.cancel_when(work, () => {
+    if tasks.sleep(time_before_warning) is not :woke { return }
+    Log.line("reload: still reading the data files after {time_before_warning}. Has the disk hung?")
+    _ = tasks.sleep(forever)
+  })
 }
 
 // Returns false if no SIGHUP has come by the time of the next check.
@@ -51,12 +70,12 @@ fn wait_for_hangup(edit seen: Int) -> Bool {
 }
 
 fn reload(folder: Path, earlier: Version?) {
-  before = Live.version().stats
-  Live.set(live.load(folder, earlier))
+  before = Live.version().listing.stats
+  Live.set(warn_if_slow(() => live.load(folder, earlier)))
   Log.line("reload: done")
   for index, file in directory.DataFile.all {
     if before[index] is some(was)
-        and Live.version().stats[index] is some(now)
+        and Live.version().listing.stats[index] is some(now)
         and now.size < was.size / 2 {
       path = file.path(folder)
       Log.line(
