@@ -480,3 +480,18 @@ test "an edit that keeps a file's size and time starts the wait again" {
     expect budget_price() == 99
   })
 }
+
+test "a link is followed even if each new folder's files reuse the identities of removed ones" {
+  layout = each(Layout.all[1..])
+  with_layout(layout, () => {
+    wait(1s)
+    for swaps in 1..=12 {
+      write_example(layout.folder(swaps))
+      Edit.in_place.set_price(layout.folder(swaps), 35 + swaps)
+      layout.swap_to(swaps)
+      io.remove_tree(system.any_path(layout.folder(swaps - 1)))
+      wait(2500ms)
+      expect budget_price() is some(price) and price >= 35 + swaps - 2
+    }
+  })
+}
