@@ -36,10 +36,16 @@ pub fn Version.is_settled_since(self, earlier: Version) -> Bool {
 }
 
 fn Listing.is_swapped_since(self, earlier: Listing, index: Int) -> Bool {
-  is_replaced =
-    @stats[index] is some(now) and earlier.stats[index] is some(was) and not now.is_same_file(was)
-  has_new_target = links.are_different(@targets[index], earlier.targets[index])
-  is_replaced and (has_new_target or @links.is_swapped_since(earlier.links))
+  if @links.lead_elsewhere(earlier.links)
+      or links.are_different(@targets[index], earlier.targets[index]) {
+    return true
+  }
+
+  // A link may have been swapped away and back, while its folder was filled again.
+  @links.is_remade_since(earlier.links)
+    and @stats[index] is some(now)
+    and earlier.stats[index] is some(was)
+    and not now.is_same_file(was)
 }
 
 pub fn read_one_version(folder: Path) -> (Files, Version) {

@@ -2,10 +2,11 @@
 import file_details
 import io
 
+// package.stet lets the server see no link on the way to --data, but only where they all lead.
 pub type Links {
-  own: io.Stat? = none,  // the link that --data names, if it is one
-  // package.stet lets the server see no other link on the way, but only where they all lead.
-  destination: Text? = none,
+  own: io.Stat? = none,       // the link that --data names, if it is one
+  destination: Text? = none,  // where the links lead, if there are any
+  folder: io.Stat? = none,    // what's there
 }
 
 // What can't be seen is never taken for a swap.
@@ -20,7 +21,13 @@ fn find_links(folder: Path) -> Links {
     spelled = follow_last_name(spelled, file_details.link_target(folder).utf8_lossy())
   }
 
-  Links { own, destination: destination(spelled, io.real_path(folder)) }
+  reached = names_reached(spelled, io.real_path(folder))
+  is_linked = own is not none or reached != last_names(spelled)
+  Links {
+    own,
+    destination: if is_linked { reached.join("/") } else { none },
+    folder: io.stat(folder),
+  }
 }
 
 fn follow_last_name(path: Str, target: Str) -> Text {
@@ -28,13 +35,11 @@ fn follow_last_name(path: Str, target: Str) -> Text {
   if name is none or target.starts_with("/") { target } else { "{parent}/{target}" }
 }
 
-// Returns none if the path leads just where it says. For a relative path it's only the end of the
-// real one, since the rest changes when the working folder is renamed.
-fn destination(spelled: Str, real: Str) -> Text? {
-  written = last_names(spelled)
-  all = last_names(real)
-  reached = all.last_items(if spelled.starts_with("/") { all.size } else { written.size })
-  if reached == written { none } else { reached.join("/") }
+// For a relative path, this is only the end of the real one, since the rest changes when the
+// working folder is renamed.
+fn names_reached(spelled: Str, real: Str) -> List<Text> {
+  names = last_names(real)
+  if spelled.starts_with("/") { names } else { names.last_items(last_names(spelled).size) }
 }
 
 // The names after the last `..`, if there is one.
@@ -51,13 +56,13 @@ fn last_names(path: Str) -> List<Text> {
   names
 }
 
-pub fn Links.is_swapped_since(self, earlier: Links) -> Bool {
-  if @own == earlier.own {
-    are_different(@destination, earlier.destination)
-  } else {
-    are_different(@own, earlier.own)
-  }
+pub fn Links.lead_elsewhere(self, earlier: Links) -> Bool {
+  are_different(@destination, earlier.destination)
+    and @folder != earlier.folder
+    and (@own is none) == (earlier.own is none)
 }
+
+pub fn Links.is_remade_since(self, earlier: Links) -> Bool { are_different(@own, earlier.own) }
 
 // Something that has only appeared or vanished wasn't swapped.
 pub fn are_different<T: Equal>(now: T?, was: T?) -> Bool {
@@ -68,7 +73,7 @@ expect follow_last_name(each("current", "current//"), "v1") == "v1"
 expect follow_last_name("/srv/current", "../v1") == "/srv/../v1"
 expect follow_last_name("srv/current", "/v1") == "/v1"
 
-expect destination(each("data", "./data/", "../app/data", "/srv/app/data"), "/srv/app/data") is none
-expect destination(".", "/srv/app") is none
-expect destination("current/data", "/srv/app/releases/v1/data") == "v1/data"
-expect destination("/current/data", "/srv/v1/app/data") == "srv/v1/app/data"
+expect names_reached(each("data", "./data/", "app/../data"), "/srv/data") == ["data"]
+expect names_reached(".", "/srv/app") == []
+expect names_reached("current/data", "/srv/app/releases/v1/data") == ["v1", "data"]
+expect names_reached("/current/data", "/srv/v1/data") == ["srv", "v1", "data"]
