@@ -18,15 +18,9 @@ fn Latest.set(edit self, take latest: Latest) { self = latest }
 // Data that's too large for memory only fails the load, and doesn't end the server. Given an
 // `earlier` version, it loads only files that have settled since then.
 pub fn load(folder: Path, earlier: Version?) -> Latest {
-  latest = tasks.isolated(() => read_and_parse(folder, earlier)) catch tasks.StopReport(stop) {
+  tasks.isolated(() => read_and_parse(folder, earlier)) catch tasks.StopReport(stop) {
     fail error.new(503, "the load was stopped: {stop.reason}")
   }
-
-  for carrier in latest.loaded.value.carriers_without_routes() {
-    Log.line("load: WARNING: the carrier {carrier} has no route. Is it misspelled in prefixes.csv?")
-  }
-
-  latest
 }
 
 fn read_and_parse(folder: Path, earlier: Version?) -> Latest {
@@ -35,7 +29,12 @@ fn read_and_parse(folder: Path, earlier: Version?) -> Latest {
     fail error.new(503, "a data file changed again just as it was read")
   }
 
-  Latest { loaded: parse(files), source }
+  loaded = parse(files)
+  for carrier in loaded.value.carriers_without_routes() {
+    Log.line("load: WARNING: the carrier {carrier} has no route. Is it misspelled in prefixes.csv?")
+  }
+
+  Latest { loaded, source }
 }
 
 pub fn version_of(folder: Path, recent: Version?) -> Version {
