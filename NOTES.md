@@ -1,8 +1,5 @@
 # Notes
 
-## Open questions
-- **Is keeping words whole worth an extra billed part?** Cutting between words can take more parts, which rules 5 and 7 forbid, and the ticket that asked for it doesn't lift them. Three words of 100 letters, with a space between each and the next, would be `gsm7` [101,101,100], where [153,149] does. So for now such a text has all of its parts filled, and a code or a link in it can still arrive in halves. Allowing the extra part would raise those bills, and make some texts `too_long` that fit now.
-
 ## Rules that must always hold
 1. Local and international spellings of a number get the same answer, and no digit is ever dropped or made up to get a number.
 2. A transfer overrides the prefix from its effective time onward, and never before. The latest transfer in effect wins.
@@ -16,6 +13,9 @@
 10. My text is never logged.
 11. A part, other than the last, ends before it's full only to keep a word whole.
 12. Keeping words whole changes nothing in the reply to a text that has no gap, or to a request by length.
+13. Unless I start the server, signal it or swap a link, it never loads a file whose size or time changed in the last five seconds.
+14. Every line of my files, but for the header and blank lines, is read as its own row, or all of the data is refused.
+15. A good, finished edit is loaded with no signal, or the log truthfully says why not.
 
 ## Other rules
 - A cut that would fall inside a word moves back to the word's start, unless the word has more units than one of several parts holds. Only a gap ends a word: a space, a line feed or a carriage return.
@@ -29,10 +29,11 @@
 - A label belongs to a route and a carrier together, since Kenyan carriers each approve their own.
 - If two transfers move one number to different carriers at the same instant, the data is refused, since a guess could misroute messages.
 - Rows may be in any order. A repeated transfer or label is harmless, but a repeated prefix, or a route that's listed twice for a carrier, is refused.
-- A prefix may lack its leading zero. Spaces around an unquoted cell are ignored. So are extra columns, but no two columns may have the same name.
+- A prefix may lack its leading zero. Extra columns are ignored, but no two columns may have the same name.
 - Each data file has to be a regular file, or a link to one inside the data folder.
-- A swapped link skips the wait just for the files that it replaces. A link that appears, or a folder that takes a link's place, isn't a swap.
+- A swapped link skips the wait just for the files that it leads to. If `--data` changes from a folder to a link, or back, that isn't a swap. If its link is made again to the same folder, that's a swap just for files that have been replaced.
 - The server may not look at a link on the way to `--data`, so it goes by where the path leads. For a relative path it compares just the last names, as many as were written, since a renamed working folder changes the rest. So with `--data current/data`, a swap from `v1` to `v2` is seen, but one from `v1/app` to `v2/app` waits like an edit.
 - If the files change while they're read, they're read again. After five such reads the load fails, and at startup the server exits with 1.
+- A file with a new time, or a new file in its place, is reloaded even if its text is the same. A new mode or hard link isn't a change.
 - A failed reload is tried again about once a minute. A file that has shrunk by more than half is loaded, with a warning in the log.
 - A SIGHUP or a SIGTERM during startup is acted on once the data has loaded.

@@ -18,7 +18,7 @@ That number has a Safaricom prefix, but in the made-up data in example/ it has m
 **Listen only on a private network.** There's no sign-in, and a reply can be much larger than its request, so a forged sender's address could be used to flood someone.
 
 ## The protocol
-A request is one datagram that holds a JSON object. One that has a `text` and no `length` field is quoted by its text. Any other is quoted by length, and its `text` is ignored. So are unknown fields. A field that's `null` counts as present.
+A request is one datagram that holds a JSON object. One that has a `text` and no `length` field is quoted by its text. Any other is quoted by length, even one that has both, whose `text` is ignored. So are unknown fields. A field that's `null` counts as present.
 
 | Field | Value |
 |-|-|
@@ -45,7 +45,7 @@ A refusal looks like `{"reply_to":"1","error":"bad_number"}`.
 | `too_long` | The message needs more than the 255 parts that SMS allows, in each allowed alphabet that can spell it |
 | `unknown_number` | The number has no prefix, and no transfer that's in effect |
 
-A datagram that isn't a JSON object with a valid `id` gets no reply, and nor does one in which an object repeats a name. A lookup changes nothing, so if a reply is lost, ask again.
+A datagram that isn't a JSON object with a valid `id` gets no reply, and nor does one in which an object repeats a name. A lookup changes nothing, so if a reply is lost, ask again. **A burst of requests, or a shortage of memory, can lose one.**
 
 ### Quoting a text
 
@@ -80,7 +80,7 @@ Each alphabet's split is worked out on its own. Each part is filled in turn, and
 - A word with more units than one of several parts holds (153 in `gsm7`, 67 in `ucs2`) is cut where the part fills up.
 - Gaps are counted, and none is dropped. Those before a moved word stay at the end of the earlier part.
 
-**Words are kept whole only if that takes no more parts.** A text is always billed for the fewest. If moving the cuts would add a part, none is moved in that alphabet, so a code or a link can still be divided. Three words of 100 letters, with a space between each and the next, are `[153,149]` in `gsm7`, and not `[101,101,100]`.
+**Words are kept whole only if that takes no more parts.** Whole words are never worth an extra billed part. If moving the cuts would add a part, none is moved in that alphabet, so a code or a link can still be divided. Three words of 100 letters, with a space between each and the next, are `[153,149]` in `gsm7`, and not `[101,101,100]`.
 
 ## The data
 The `--data` folder has four CSV files, in UTF-8. Each needs its header, even if it has no rows.
@@ -92,7 +92,7 @@ The `--data` folder has four CSV files, in UTF-8. Each needs its header, even if
 | routes.csv | `route,carrier,price,alphabets` | Gives a route's terms for one carrier. The price is whole units per part, from 0 to 10^12, and the alphabets are `gsm7`, `ucs2` or `gsm7 ucs2` |
 | labels.csv | `route,carrier,label` | Registers a label on a route, for one carrier |
 
-**A row is one line.** A line feed or a carriage return inside any cell is bad data, even in the header or an ignored column, and is reported at the line where its row begins. So a ditto mark (`"`) is refused. A quoted cell may have commas and doubled quotes. Blank lines are skipped.
+**A row is one line.** A line feed or a carriage return inside any cell is bad data, even in the header or an ignored column, and is reported at the line where its row begins. So a ditto mark (`"`) is refused. A quoted cell may have commas and doubled quotes. Spaces around a cell are ignored, even inside its quotes, and so are blank lines.
 
 **Spell a carrier one way.** Two names in prefixes.csv that differ only in the case of ASCII letters are bad data, which is reported at the first line with the second spelling. Any other slip there could be a new carrier, so it's loaded. But every successful load, at startup too, logs one warning for each carrier that has no route.
 
@@ -152,13 +152,16 @@ The proofs about texts take as given which characters an alphabet spells, which 
 The proofs start from the cells of a row and the fields of a request, and end when a reply is handed to the socket. They rely on Stet's libraries to read CSV, JSON and times. They leave out running out of memory or time: a lookup that runs out, as one can during a reload that doesn't fit in memory, gets no reply.
 
 ## What's only tested
-- That every row of the four files reaches the proved code, and that a bad one refuses them all. Generated lookups compare the whole path, from CSV text to a reply's exact bytes, with a plain model that has overlapping prefixes, requests with several faults, and texts on both sides of 255 parts.
+- That every line of the four files reaches the proved code as its own row, and that a bad one refuses them all. Generated files have stray quotes and line breaks. Generated lookups compare the whole path, from CSV text to a reply's exact bytes, with a plain model that has overlapping prefixes, requests with several faults, and texts on both sides of 255 parts.
 - How surrogates in a text are read.
 - The names of a reply's fields, and which punctuation beyond ASCII is ignored.
 - Receiving datagrams, carrying on after noise, and that the largest reply fits in a datagram.
 - That a load's four files come from one folder. Simulations swap the `--data` link, and swap it back, all through startup and a reload, and check that the server ends up on the link's folder. Others swap it among senders, and a script swaps it under load in the built server, with a million transfers.
-- When a reload starts and that it takes effect, that an edit that's bad or too large for memory keeps the last good data, that lookups go on if the disk hangs, and shutting down.
+- When a reload starts, and that it takes effect. Generated edits, some of which keep a file's size and time, have to be loaded after the five seconds and within their limit, under each layout of links. A script renames the built server's working folder.
+- The warnings, and the reasons that a failed load gives.
+- That an edit that's bad or too large for memory keeps the last good data, that lookups go on if the disk hangs, and shutting down.
 
 ## What's checked as it runs
 - The limits on prices and names, as the data is loaded.
 - That the files didn't change while they were read, judging by their identities, sizes and times. Files that are replaced one by one may be loaded in between.
+- That a reload with no signal and no swap has read just the files that were there five seconds before, judging by their 64-bit checksums too.

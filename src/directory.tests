@@ -11,6 +11,11 @@ test "a spreadsheet's export is read" {
   expect loaded.carriers.carrier_at("100000000", Clock.now()) == "airtel"
 }
 
+test "spaces around a cell are ignored, even inside its quotes" {
+  loaded = parse(Files { ..samples.files(), prefixes: samples.prefixes + `" 072 "," airtel "` })
+  expect loaded.carriers.carrier_at("720000000", Clock.now()) == "airtel"
+}
+
 test "a bad prefix is refused, with its line" {
   (row, problem) = each(
     ("020,telkom", "must be the start of a mobile number"),
