@@ -304,7 +304,7 @@ test "however the files are edited, they're loaded once they've stood for five s
     reload_config([("{layout.folder(0)}/routes.csv", routes_at(price))])
     wait(1s + 3s * idle)
 
-    var served = budget_price()
+    var served = budget_price(), settled = price
     for (how, half_seconds) in edits {
       price += 1
       how.set_price(layout.folder(0), price)
@@ -313,7 +313,8 @@ test "however the files are edited, they're loaded once they've stood for five s
         wait(500ms)
         found = budget_price()
         age = Duration.from_ms(checkpoint().at - edited.at)
-        expect found == served or found == price and age >= 5s
+        if age >= 5s { settled = price }
+        expect found == served or found == settled
         expect found == price or age < 11s or how is :same_size_and_time
         served = found
       }
