@@ -23,7 +23,7 @@ A request is one datagram that holds a JSON object. One that has a `text` and no
 | Field | Value |
 |-|-|
 | `id` | A string of up to 256 bytes, which comes back as `reply_to` |
-| `number` | A string with a Kenyan mobile number: nine digits that begin with 7 or 1, alone or after `0`, `254`, `+254`, `00254` or `000254`. `+254 (0)` works too. Spaces, dashes, dots and parentheses are ignored |
+| `number` | A string with a Kenyan mobile number: nine digits that begin with 7 or 1, alone or after `0`, `254`, `+254`, `00254` or `000254`. `+254 (0)` works too. Spaces, dashes, dots and parentheses are ignored. Landlines, short codes and other countries' numbers are invalid |
 | `label` | The sender label, spelled exactly as it was registered |
 | `text` | The message, as any JSON string, even an empty one. It's never logged |
 | `alphabet` | `gsm7` or `ucs2`. A length needs it. With a text it's optional, and rules out the other alphabet |
@@ -106,6 +106,8 @@ An edit that keeps a file's size and time, as `cp -p` can, is loaded within 90 s
 **A file is loaded only once it has stayed the same for five seconds,** however many files are new. One busy file holds back the others until a SIGHUP, and the log says so. So a job that replaces one more often than that has to send the signal.
 
 **Startup, a SIGHUP and a swapped link skip that wait,** and take the files as finished. A file that's cut short can't be told from a whole one, if its last row can be read. So replace a file by renaming a new one over it. To change several at once, make `--data` a symbolic link and swap that, as often as you like. That's advised, but not required. The link may also be on the way to `--data`, or inside it as in Kubernetes.
+
+There's one exception, which an absolute `--data` avoids. The server may not look at a link on the way to `--data`, so it goes by where the path leads. For a relative path it compares just the last names, as many as were written, since renaming its working folder would change the rest. So with `--data current/data`, swapping `current` from `v1` to `v2` skips the wait, but swapping it from `v1/app` to `v2/app` waits like an edit.
 
 A relative `--data` means that path in the server's working folder, whatever that folder is now called. **A deployment that replaces the whole working folder needs an absolute `--data`,** or the server stays with the folder that was moved aside.
 
