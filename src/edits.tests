@@ -1,56 +1,27 @@
 // These tests run the real main on a copy of example/, and edit it as an operator would.
 import file_details
 import io
-import json
 import system
-import server/scenarios {
-  Checkpoint, checkpoint, reload_config, run_command, set_disk_fault, start, udp_connect_to, wait,
-  write_bytes, write_file,
-}
-import ./main
+import server/scenarios { Checkpoint, checkpoint, reload_config, set_disk_fault, wait, write_file }
+import ./directory { DataFile, Files }
 import ./samples { Lookup }
+import ./scenes {
+  Layout, budget_price, dearer_reply, dearer_routes, example, expect_usual_reply_for,
+  expect_wait_for_slow_export, look_up, many_transfers, point_link, replace_folder, routes_at,
+  run_server_until_exit, start_server, usual_reply, with_layout, with_server, write_files,
+}
 
 with scenarios
 
-const prefixes: [u8] = embed "../example/prefixes.csv"
-const transfers: [u8] = embed "../example/transfers.csv"
-const routes: [u8] = embed "../example/routes.csv"
-const labels: [u8] = embed "../example/labels.csv"
-
-const usual_reply = `{"reply_to":"a","number":"+254712345678","carrier":"airtel","parts":1,`
-  + `"routes":[{"route":"budget","price":35,"total":35},{"route":"direct","price":60,"total":60}]}`
-
-fn write_example(folder: Str) {
-  write_file("{folder}/prefixes.csv", prefixes)
-  write_file("{folder}/transfers.csv", transfers)
-  write_file("{folder}/routes.csv", routes)
-  write_file("{folder}/labels.csv", labels)
-}
-
-fn start_server(folder: Str) { start(["--listen", "127.0.0.1:8090", "--data", folder]) }
-
-fn with_example(scenario: fn()) {
-  scenarios.run(main.main, autostart: false, () => {
-    write_example("data")
-    start_server("data")
-    scenario()
-  })
-}
-
-fn look_up(number: Str = "0712345678") -> Text {
-  udp_connect_to("sender", 8090)
-  write_bytes("sender", json.encode(Lookup { number, length: 1 }), 1s).bytes().utf8_lossy()
-}
-
 fn expect_refused(name: Str, contents: [u8], line: Int) {
-  with_example(() => {
+  with_server(() => {
     since = checkpoint()
     reload_config([("data/{name}", contents)])
     wait(1s)
     expect look_up() == usual_reply
     expect since.was_logged("{name}: line {line}:")
 
-    result = run_command("--listen 127.0.0.1:8091 --data data")
+    result = run_server_until_exit("data")
     expect result.exit_code == 2 and result.stderr.contains("{name}: line {line}:")
   })
 }
@@ -75,7 +46,7 @@ test "ditto marks are refused, at the first row that has one" {
 }
 
 test "a quoted note may have commas and quotes, or be empty" {
-  with_example(() => {
+  with_server(() => {
     since = checkpoint()
     quoted = transfers_with_notes([`"ported, twice"`, `"said ""now"""`, `""`])
     reload_config([("data/transfers.csv", quoted.replace("\n", each("\n", "\r\n")))])
@@ -91,7 +62,7 @@ test "a quoted note may not have a line feed" {
 
 test "a carrier that's spelled in two cases is refused, where the second spelling first appears" {
   (prefix, line) = each(("072", 4), ("070", 3))
-  expect_refused("prefixes.csv", prefixes.replace("{prefix},saf", "{prefix},Saf"), line)
+  expect_refused("prefixes.csv", example.prefixes.replace("{prefix},saf", "{prefix},Saf"), line)
 }
 
 fn warnings(since: Checkpoint) -> List<Text> {
@@ -99,9 +70,9 @@ fn warnings(since: Checkpoint) -> List<Text> {
 }
 
 test "each load warns once of each carrier that has no route" {
-  with_example(() => {
+  with_server(() => {
     expect warnings(Checkpoint {}) == []
-    misspelled = prefixes.replace("072,safaricom", "072,safarcom")
+    misspelled = example.prefixes.replace("072,safaricom", "072,safarcom")
     write_file("data/prefixes.csv", concat([misspelled, "0747,faiba\n0748,faiba\n"]))
     since = checkpoint()
     start_server("data")
@@ -110,7 +81,8 @@ test "each load warns once of each carrier that has no route" {
       expect logged.size == 2 * loads
       expect logged.count(line => line.contains("safarcom")) == loads
       expect logged.count(line => line.contains("faiba")) == loads
-      expect look_up("0747000001").ends_with(`"carrier":"faiba","parts":1,"routes":[]}`)
+      expect look_up(Lookup { number: "0747000001", length: 1 })
+        .ends_with(`"carrier":"faiba","parts":1,"routes":[]}`)
       reload_config([])
       wait(2m)
     }
@@ -133,9 +105,9 @@ table Name    | text: Str {
 test "no number is left without routes in silence, whatever carriers are added" (
   added: List<Name>,
 ) {
-  var text = copy prefixes, seen = Set.of([Name.safaricom, :airtel, :telkom])
+  var text = example.prefixes, seen = Set.of([Name.safaricom, :airtel, :telkom])
   for index, name in added {
-    text.extend("079{index.zero_pad(7)},{name.text}\n")
+    text.add("079{index.zero_pad(7)},{name.text}\n")
     seen.add(name)
     if seen.has(:shouted) or seen.has(:faiba) and seen.has(:capitalized) {
       expect_refused("prefixes.csv", text, line: 9 + index)
@@ -143,13 +115,13 @@ test "no number is left without routes in silence, whatever carriers are added" 
     }
   }
 
-  with_example(() => {
+  with_server(() => {
     since = checkpoint()
     write_file("data/prefixes.csv", text)
     wait(11s)
     expect warnings(since).size == seen.size - 3
     for index, name in added {
-      has_no_route = look_up("079{index.zero_pad(7)}").ends_with(`"routes":[]}`)
+      has_no_route = look_up(Lookup { number: "079{index.zero_pad(7)}" }).ends_with(`"routes":[]}`)
       expect warnings(since).count(line => line.contains(name.text)) == Int(has_no_route)
     }
   })
@@ -158,7 +130,7 @@ test "no number is left without routes in silence, whatever carriers are added" 
 type Obstacle = missing | unreadable | folder | link_to_nothing | link_to_itself
 
 test "a file that can't be read is named, and isn't said to be changing" {
-  with_example(() => {
+  with_server(() => {
     name = each("prefixes.csv", "labels.csv")
     path = system.any_path("data/{name}")
     obstacle = each(Obstacle.all)
@@ -180,37 +152,8 @@ test "a file that can't be read is named, and isn't said to be changing" {
   })
 }
 
-// The number that's looked up comes last, so a file that's cut short loses its transfer.
-fn many_transfers() -> Text {
-  var text = "number,carrier,effective\n"
-  for index in 1..=70 {
-    text += "0722{index.zero_pad(6)},airtel,2025-03-01T00:00:00Z\n"
-  }
-
-  text + "0712345678,airtel,2025-03-01T00:00:00Z\n"
-}
-
-fn expect_usual_reply_for(seconds: Int) {
-  for _ in 0..seconds {
-    wait(1s)
-    expect look_up() == usual_reply
-  }
-}
-
-// Takes seven seconds over the transfers, which should change no reply.
-fn export_slowly(folder: Str) {
-  var written = ""
-  for line in many_transfers().lines() {
-    written += "{line}\n"
-    write_file("{folder}/transfers.csv", written)
-    wait(100ms)
-  }
-
-  expect_usual_reply_for(20)
-}
-
 test "a file that's being written isn't loaded, though all four are new" {
-  with_example(() => {
+  with_server(() => {
     write_file("data/transfers.csv", many_transfers())
     start_server("data")
     if each(true, false) {
@@ -219,55 +162,9 @@ test "a file that's being written isn't loaded, though all four are new" {
       for name in io.list_names("data") { io.remove("data/{name}") }
     }
 
-    write_example("data")
-    export_slowly("data")
+    write_files("data", example)
+    expect_wait_for_slow_export("data")
   })
-}
-
-// Each way of reaching the data, with the link that an operator would swap.
-table Layout          | argument: Str        | swapped: Str   | parent: Str | below: Str {
-  plain               | "v0"                 | "unused"       | ""          | ""
-  link                | "current"            | "current"      | ""          | ""
-  link_with_slash     | "./current/"         | "current"      | ""          | ""
-  absolute_link       | "/here/current"      | "current"      | ""          | ""
-  below_link          | "current/data"       | "current"      | ""          | "/data"
-  absolute_below_link | "/here/current/data" | "current"      | ""          | "/data"
-  link_to_link        | "outer"              | "current"      | ""          | "/data"
-  kubernetes          | "mount"              | "mount/..data" | "mount/"    | ""
-}
-
-fn Layout.folder(self, version: Int) -> Text { "{@parent}v{version}{@below}" }
-
-fn make_link(at: Str, target: Str) {
-  file_details.make_symlink(system.any_path(target), "next")
-  io.rename("next", system.any_path(at))
-}
-
-fn Layout.swap_to(self, version: Int) { make_link(@swapped, "v{version}") }
-
-fn with_layout(layout: Layout, scenario: fn()) {
-  scenarios.run(main.main, autostart: false, () => {
-    write_example(layout.folder(0))
-    layout.swap_to(0)
-    make_link("outer", "current/data")
-    if layout is :kubernetes {
-      for name in io.list_names("mount/v0") { make_link("mount/{name}", "..data/{name}") }
-    }
-
-    start_server(layout.argument)
-    scenario()
-  })
-}
-
-fn routes_at(price: Int) -> List<u8> { routes.replace(",35,", ",{price},") }
-
-fn budget_price() -> Int? {
-  reply = json.parse(look_up())
-  for offer in reply.at("routes").items() {
-    if offer.at("route").text() == "budget" { return offer.at("price").int() }
-  }
-
-  none
 }
 
 type Edit = in_place | renamed_over | all_rewritten | folder_replaced | same_size_and_time
@@ -280,12 +177,9 @@ fn Edit.set_price(self, folder: Str, price: Int) {
     :renamed_over => io.save("{path}/routes.csv", routes_at(price))
     :all_rewritten => {
       for name in io.list_names(path) { io.remove("{path}/{name}") }
-      write_example(folder)
+      write_files(folder, example)
     }
-    :folder_replaced => {
-      io.rename(path, "aside-{price}")
-      write_example(folder)
-    }
+    :folder_replaced => replace_folder(folder, example)
   }
 
   io.open_to_write("{path}/routes.csv").write_at(0, routes_at(price))
@@ -329,14 +223,13 @@ test "however the files are edited, they're loaded once they've stood for five s
 }
 
 test "a file that starts to change as its reload begins isn't loaded" {
-  with_example(() => {
+  with_server(() => {
     write_file("data/transfers.csv", many_transfers())
     wait(9s)
 
     // This lets the second check through a file at a time, and then the reload.
-    names = ["prefixes", "transfers", "routes", "labels"]
     for step in 0..each(1..20) {
-      set_disk_fault(:stalled("data/{names[step % 4]}.csv"), optional: true)
+      set_disk_fault(:stalled("data/{DataFile.all[step % 4].file_name}"), optional: true)
       wait(if step == 0 { 2s } else { 10ms })
     }
 
@@ -355,8 +248,8 @@ test "a link that's swapped often is followed, wherever it is" {
     wait(1s)
     for swaps in 1..=12 {
       folder = layout.folder(swaps % folder_count)
-      write_example(folder)
-      Edit.folder_replaced.set_price(folder, 35 + swaps)
+      write_files(folder, example)
+      replace_folder(folder, Files { ..example, routes: routes_at(35 + swaps) })
       layout.swap_to(swaps % folder_count)
       wait(2500ms)
       expect budget_price() is some(price) and price >= 35 + swaps - 2
@@ -367,13 +260,13 @@ test "a link that's swapped often is followed, wherever it is" {
 test "a swap doesn't excuse the edits that follow it" {
   layout = each(Layout.all[1..])
   with_layout(layout, () => {
-    if each(true, false) { write_example(layout.folder(1)) }
+    if each(true, false) { write_files(layout.folder(1), example) }
     layout.swap_to(1)
     if each(true, false) { wait(5s) } else { reload_config([]) }
     wait(1s)
-    write_example(layout.folder(1))
-    Edit.folder_replaced.set_price(layout.folder(1), 35)
-    export_slowly(layout.folder(1))
+    write_files(layout.folder(1), example)
+    replace_folder(layout.folder(1), example)
+    expect_wait_for_slow_export(layout.folder(1))
   })
 }
 
@@ -381,20 +274,20 @@ test "a folder that takes a link's place isn't a swap" {
   layout = each(Layout.link, Layout.below_link)
   with_layout(layout, () => {
     io.remove("current")
-    write_example(layout.argument)
-    export_slowly(layout.argument)
+    write_files(layout.argument, example)
+    expect_wait_for_slow_export(layout.argument)
   })
 }
 
 test "swapping one file's link doesn't hurry the others" {
-  with_example(() => {
-    write_file("data/first.csv", routes)
-    write_file("data/second.csv", routes)
-    make_link("data/routes.csv", "first.csv")
+  with_server(() => {
+    write_file("data/first.csv", example.routes)
+    write_file("data/second.csv", example.routes)
+    point_link("data/routes.csv", at: "first.csv")
     start_server("data")
-    make_link("data/routes.csv", "second.csv")
+    point_link("data/routes.csv", at: "second.csv")
     io.remove("data/transfers.csv")
-    export_slowly("data")
+    expect_wait_for_slow_export("data")
   })
 }
 
@@ -403,8 +296,8 @@ test "renaming the working folder isn't a swap" {
   with_layout(layout, () => {
     io.rename("/here", "/renamed")
     expect io.real_path(".") == "/renamed"
-    Edit.folder_replaced.set_price(layout.folder(0), 35)
-    export_slowly(layout.folder(0))
+    replace_folder(layout.folder(0), example)
+    expect_wait_for_slow_export(layout.folder(0))
   })
 }
 
@@ -417,12 +310,10 @@ fn overwrite_keeping_time(path: Path, contents: [u8]) {
 }
 
 test "an edit that keeps a file's size and time is loaded, once" {
-  with_example(() => {
-    overwrite_keeping_time("data/routes.csv", routes_at(99))
+  with_server(() => {
+    overwrite_keeping_time("data/routes.csv", dearer_routes)
     wait(90s)
-    expect look_up().ends_with(
-      `[{"route":"direct","price":60,"total":60},{"route":"budget","price":99,"total":99}]}`
-    )
+    expect look_up() == dearer_reply
 
     since = checkpoint()
     wait(3m)
@@ -431,9 +322,9 @@ test "an edit that keeps a file's size and time is loaded, once" {
 }
 
 test "in any file, a slip that keeps its size and time is logged, and its mending is loaded" {
-  name = each("prefixes.csv", "transfers.csv", "routes.csv", "labels.csv")
+  name = each(DataFile.all).file_name
   path = system.any_path("data/{name}")
-  with_example(() => {
+  with_server(() => {
     // The edits come after more blank lines than one read takes in.
     padded = concat([io.read(path), "\n".repeat(300_000)])
     write_file("data/{name}", concat([padded, "\n\n"]))
@@ -459,26 +350,26 @@ test "a new mode, a backup's hard link or a link that's made again causes no rel
 }
 
 test "if a disk that hangs holds back an edit, the log says so" {
-  with_example(() => {
+  with_server(() => {
     since = checkpoint()
-    write_file("data/routes.csv", routes_at(99))
+    write_file("data/routes.csv", dearer_routes)
     set_disk_fault(:stalled("data/labels.csv"))
     wait(90s)
     expect since.log_lines().size == 1 and since.was_logged("the disk")
     set_disk_fault(:ok)
     wait(11s)
-    expect budget_price() == 99
+    expect look_up() == dearer_reply
   })
 }
 
 test "an edit that keeps a file's size and time starts the wait again" {
-  with_example(() => {
+  with_server(() => {
     write_file("data/routes.csv", routes_at(36))
     wait(9s)
-    overwrite_keeping_time("data/routes.csv", routes_at(99))
+    overwrite_keeping_time("data/routes.csv", dearer_routes)
     expect_usual_reply_for(5)
     wait(6s)
-    expect budget_price() == 99
+    expect look_up() == dearer_reply
   })
 }
 
@@ -487,8 +378,7 @@ test "a link is followed even if each new folder's files reuse the identities of
   with_layout(layout, () => {
     wait(1s)
     for swaps in 1..=12 {
-      write_example(layout.folder(swaps))
-      Edit.in_place.set_price(layout.folder(swaps), 35 + swaps)
+      write_files(layout.folder(swaps), Files { ..example, routes: routes_at(35 + swaps) })
       layout.swap_to(swaps)
       io.remove_tree(system.any_path(layout.folder(swaps - 1)))
       wait(2500ms)

@@ -1,74 +1,63 @@
 // An answer never mixes two loads. These tests run the real main with `--data` as a link, as
 // README.md advises, and swap it between two folders whose transfers, routes and labels all differ.
-import file_details
 import io
-import json
-import system
 import tasks
-import server/scenarios {
-  set_disk_fault, start_command, udp_connect_to, wait, write_bytes, write_file,
-}
-import ./main
-import ./samples { Lookup }
+import server/scenarios { set_disk_fault, wait }
+import ./directory { DataFile, Files }
+import ./scenes { example, look_up, point_link, spawn_server, with_example, write_files }
 
 with scenarios
 
-const old_reply = `{"reply_to":"a","number":"+254712345678","carrier":"airtel","parts":2,`
-  + `"routes":[{"route":"direct","price":10,"total":20}]}`
-
-const new_reply = `{"reply_to":"a","number":"+254712345678","carrier":"telkom","parts":2,`
-  + `"routes":[{"route":"budget","price":25,"total":50}]}`
-
-fn routes_at(price: Int) -> Text {
-  """
+// These differ in their transfers, routes and labels. Any mix of them is good data too, but gives
+// neither of their replies.
+const old_files = Files {
+  ..example,
+  transfers: "number,carrier,effective\n0712345678,airtel,2020-01-01T00:00:00Z",
+  routes: """
     route,carrier,price,alphabets
-    direct,airtel,{price},gsm7
-    budget,airtel,{price + 1},gsm7
-    direct,telkom,{price + 2},gsm7
-    budget,telkom,{price + 5},gsm7
-    """
+    direct,airtel,10,gsm7
+    budget,airtel,11,gsm7
+    direct,telkom,12,gsm7
+    budget,telkom,15,gsm7
+    """,
+  labels: "route,carrier,label\ndirect,airtel,DUKA\ndirect,telkom,DUKA",
 }
 
-fn with_two_folders(scenario: fn()) {
-  scenarios.run(
-    main.main,
-    autostart: false,
-    files: [
-      ("old/prefixes.csv", samples.prefixes),
-      ("old/transfers.csv", "number,carrier,effective\n0712345678,airtel,2020-01-01T00:00:00Z"),
-      ("old/routes.csv", routes_at(10)),
-      ("old/labels.csv", "route,carrier,label\ndirect,airtel,DUKA\ndirect,telkom,DUKA"),
-      ("new/prefixes.csv", samples.prefixes),
-      ("new/transfers.csv", "number,carrier,effective\n0712345678,telkom,2020-01-01T00:00:00Z"),
-      ("new/routes.csv", routes_at(20)),
-      ("new/labels.csv", "route,carrier,label\nbudget,airtel,DUKA\nbudget,telkom,DUKA"),
-    ],
-    () => {
-      point_link_at("old")
-      scenario()
-    },
-  )
+const new_files = Files {
+  ..example,
+  transfers: "number,carrier,effective\n0712345678,telkom,2020-01-01T00:00:00Z",
+  routes: """
+    route,carrier,price,alphabets
+    direct,airtel,20,gsm7
+    budget,airtel,21,gsm7
+    direct,telkom,22,gsm7
+    budget,telkom,25,gsm7
+    """,
+  labels: "route,carrier,label\nbudget,airtel,DUKA\nbudget,telkom,DUKA",
 }
 
-fn point_link_at(folder: Str) {
-  file_details.make_symlink(system.any_path(folder), "next")
-  io.rename("next", "current")
-}
+const old_reply = `{"reply_to":"1","number":"+254712345678","carrier":"airtel","parts":1,`
+  + `"routes":[{"route":"direct","price":10,"total":10}]}`
 
-const arguments = "--listen 127.0.0.1:8090 --data current"
+const new_reply = `{"reply_to":"1","number":"+254712345678","carrier":"telkom","parts":1,`
+  + `"routes":[{"route":"budget","price":25,"total":25}]}`
 
-// A simulation can hold up the server for a while.
-fn look_up(client: Str = "sender") -> Text {
-  udp_connect_to(client, 8090)
-  write_bytes(client, json.encode(Lookup {}), 30s).bytes().utf8_lossy()
+// The scene begins with `current` as a link to old/, and no server running.
+fn with_two_folders(scene: fn()) {
+  with_example(() => {
+    write_files("old", old_files)
+    write_files("new", new_files)
+    point_link("current", at: "old")
+    scene()
+  })
 }
 
 test "a swapped link is picked up with no signal" {
   with_two_folders(() => {
-    _ = start_command(arguments)
+    _ = spawn_server("current")
     wait(1m)
     expect look_up() == old_reply
-    point_link_at("new")
+    point_link("current", at: "new")
     wait(11s)
     expect look_up() == new_reply
   })
@@ -82,7 +71,7 @@ fn swap_during_load(begin_load: fn()) {
   wait(1s)
   set_disk_fault(:stalled("old/{each("transfers", "routes")}.csv"), optional: true)
   wait(1s)
-  point_link_at("new")
+  point_link("current", at: "new")
   set_disk_fault(:ok)
   for _ in 0..12 {
     wait(1s)
@@ -93,12 +82,12 @@ fn swap_during_load(begin_load: fn()) {
 }
 
 test "a swap while the server starts doesn't mix the folders" {
-  with_two_folders(() => swap_during_load(() => { _ = start_command(arguments) }))
+  with_two_folders(() => swap_during_load(() => { _ = spawn_server("current") }))
 }
 
 test "a swap in the middle of a reload doesn't mix the folders" {
   with_two_folders(() => {
-    server = start_command(arguments)
+    server = spawn_server("current")
     wait(1m)
     swap_during_load(() => server.signal(:hup))
   })
@@ -107,10 +96,10 @@ test "a swap in the middle of a reload doesn't mix the folders" {
 test "the server doesn't start if the link is swapped each time that it reads the files" {
   with_two_folders(() => {
     set_disk_fault(:stalled("old/transfers.csv"))
-    server = start_command(arguments)
+    server = spawn_server("current")
     for folder in ["new", "old", "new", "old", "new"] {
       wait(1s)
-      point_link_at(folder)
+      point_link("current", at: folder)
       set_disk_fault(:stalled("{folder}/transfers.csv"), optional: true)
     }
 
@@ -121,14 +110,15 @@ test "the server doesn't start if the link is swapped each time that it reads th
 
 test "senders that ask during a swap each get a whole answer from one folder" {
   with_two_folders(() => {
-    server = start_command(arguments)
+    server = spawn_server("current")
     wait(1s)
     (replies, _) = simulate(
       only: [],
       () => tasks.all(
-        () => tasks.map_index(3, i => look_up(client: "sender-{i}")),
+        // A simulation can hold up the server for a while.
+        () => tasks.map_index(3, i => look_up(client: "sender-{i}", timeout: 30s)),
         () => {
-          point_link_at("new")
+          point_link("current", at: "new")
           server.signal(:hup)
         },
       ),
@@ -146,8 +136,6 @@ table Folder | path: Str {
   later      | "new"
 }
 
-type DataFile = prefixes | transfers | routes | labels
-
 // The link points at `folder` until the server next touches `file` there, or for a second.
 data Turn { folder: Folder, file: DataFile }
 
@@ -155,7 +143,7 @@ data Turn { folder: Folder, file: DataFile }
 fn expect_rollback_to_old(is_starting: Bool, turns: [Turn]) {
   with_two_folders(() => {
     if is_starting { set_disk_fault(:stalled("old/prefixes.csv")) }
-    server = start_command(arguments)
+    server = spawn_server("current")
     if not is_starting {
       wait(1m)
       set_disk_fault(:stalled("old/prefixes.csv"))
@@ -164,12 +152,12 @@ fn expect_rollback_to_old(is_starting: Bool, turns: [Turn]) {
 
     wait(1s)
     for turn in turns {
-      point_link_at(turn.folder.path)
-      set_disk_fault(:stalled("{turn.folder.path}/{turn.file.name}.csv"), optional: true)
+      point_link("current", at: turn.folder.path)
+      set_disk_fault(:stalled("{turn.folder.path}/{turn.file.file_name}"), optional: true)
       wait(1s)
     }
 
-    point_link_at("old")
+    point_link("current", at: "old")
     set_disk_fault(:ok)
     for _ in 0..12 {
       wait(1s)
@@ -204,9 +192,9 @@ test "wherever in a load a swap is made and undone, answers are whole and end up
 test "the server starts if the folder that it's reading is swapped out and removed" {
   with_two_folders(() => {
     set_disk_fault(:stalled("old/transfers.csv"))
-    _ = start_command(arguments)
+    _ = spawn_server("current")
     wait(1s)
-    point_link_at("new")
+    point_link("current", at: "new")
     io.remove("old/labels.csv")
     set_disk_fault(:ok)
     wait(1s)
@@ -216,14 +204,11 @@ test "the server starts if the folder that it's reading is swapped out and remov
 
 test "a link that's swapped more often than it's checked is still followed" {
   with_two_folders(() => {
-    _ = start_command(arguments)
+    _ = spawn_server("current")
     wait(1m)
     for version in 0..5 {
-      for file in DataFile.all {
-        write_file("v{version}/{file.name}.csv", io.read("new/{file.name}.csv"))
-      }
-
-      point_link_at("v{version}")
+      write_files("v{version}", new_files)
+      point_link("current", at: "v{version}")
       wait(2s)
     }
 
@@ -233,7 +218,7 @@ test "a link that's swapped more often than it's checked is still followed" {
 
 test "a disk that hangs stops neither the lookups nor a shutdown" {
   with_two_folders(() => {
-    server = start_command(arguments)
+    server = spawn_server("current")
     wait(1m)
     set_disk_fault(:stalled(each("old", "old/labels.csv")))
     if each(true, false) { server.signal(:hup) }
