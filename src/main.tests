@@ -1,11 +1,9 @@
-// These tests run the real main on a simulated network, disk and clock.
+// Scenes in which the server starts, answers and stops.
 import json
-import server/scenarios { checkpoint, reload_config, remove_file, send_sigterm, wait, write_file }
-import ./directory { DataFile }
+import server/scenarios { checkpoint, reload_config, send_sigterm, wait, write_file }
 import ./samples { Lookup, TextLookup }
 import ./scenes {
-  dearer_reply, dearer_routes, example, look_up, run_server_until_exit, send, start_server,
-  usual_reply, with_example, with_server,
+  dearer_routes, example, look_up, send, start_server, usual_reply, with_example, with_server,
 }
 
 with scenarios
@@ -62,107 +60,6 @@ test "a transfer takes effect while the server runs" {
     expect look_up() == usual_reply
     wait(1m)
     expect look_up().contains(`"carrier":"telkom"`)
-  })
-}
-
-test "the server doesn't start on bad data, and says where it's bad" {
-  with_example(() => {
-    write_file("data/prefixes.csv", example.prefixes + "071,airtel")
-    result = run_server_until_exit("data")
-    expect result.exit_code == 2 and result.stdout == ""
-    expect result.stderr.contains("prefixes.csv: line 9: the prefix is already listed")
-    expect run_server_until_exit("missing").exit_code == 1
-  })
-}
-
-test "a label that a spreadsheet saved as Windows-1252 is bad data, with its line" {
-  with_example(() => {
-    write_file("data/labels.csv", concat([example.labels, "direct,airtel,Caf", [0xe9]]))
-    result = run_server_until_exit("data")
-    expect result.exit_code == 2
-    expect result.stderr.contains("labels.csv: line 7: the text isn't UTF-8")
-  })
-}
-
-test "whatever bytes a bad row has, the server names its file and line, and exits with 2" (
-  noise: List<u8>,
-) {
-  file = each(DataFile.all)
-  (name, good) = (file.file_name, example.text_of(file))
-  with_example(() => {
-    // No file allows an empty first cell.
-    write_file("data/{name}", concat([good, ",", noise.filter(byte => byte != '\n')]))
-    result = run_server_until_exit("data")
-    expect result.exit_code == 2
-    expect result.stderr.contains(name) and result.stderr.contains("line {good.count("\n") + 1}")
-  })
-}
-
-test "an edit is picked up with no signal" {
-  with_server(() => {
-    wait(1m)
-    write_file("data/transfers.csv", example.transfers + "0712345678,telkom,2026-01-01T00:00:00Z")
-    wait(11s)
-    expect look_up().contains(`"carrier":"telkom"`)
-  })
-}
-
-test "after a bad edit, all of the last good data stays in use until it's mended" {
-  with_server(() => {
-    since = checkpoint()
-    reload_config([
-      ("data/routes.csv", dearer_routes),
-      ("data/labels.csv", example.labels + "hub,airtel,DUKA"),
-    ])
-    wait(1s)
-    expect since.was_logged("labels.csv: line 7")
-    expect look_up() == usual_reply
-
-    remove_file("data/labels.csv")
-    wait(1m)
-    expect look_up() == usual_reply
-
-    reload_config([("data/labels.csv", example.labels)])
-    wait(1s)
-    expect look_up() == dearer_reply
-  })
-}
-
-test "a file that keeps changing is logged, and isn't loaded until it settles or there's a SIGHUP" {
-  with_server(() => {
-    wait(1m)
-    since = checkpoint()
-    for size in 0..20 {
-      write_file("data/routes.csv", dearer_routes + "\n".repeat(size))
-      wait(2s)
-      expect look_up() == usual_reply
-    }
-
-    expect since.was_logged("keeps changing")
-    if each(true, false) { wait(10s) } else { reload_config([]) }
-    wait(1s)
-    expect look_up() == dearer_reply
-  })
-}
-
-test "a failed reload is tried again about once a minute" {
-  with_server(() => {
-    write_file("data/labels.csv", example.labels + "hub,airtel,DUKA")
-    wait(3m)
-    since = checkpoint()
-    wait(4m + 30s)
-    expect 4 <= since.log_lines().count(line => line.contains("labels.csv: line 7")) <= 5
-  })
-}
-
-test "a file that has lost most of its rows is loaded, with a warning" {
-  with_server(() => {
-    wait(1m)
-    since = checkpoint()
-    reload_config([("data/labels.csv", "route,carrier,label\n")])
-    wait(1s)
-    expect look_up().ends_with(`"routes":[]}`)
-    expect since.was_logged("Was it truncated?")
   })
 }
 

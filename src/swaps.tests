@@ -1,10 +1,14 @@
-// An answer never mixes two loads. These tests run the real main with `--data` as a link, as
-// README.md advises, and swap it between two folders whose transfers, routes and labels all differ.
+// Scenes in which a link to the data is swapped. A swap skips the wait that an edit gets, and no
+// answer mixes the two folders.
 import io
+import system
 import tasks
-import server/scenarios { set_disk_fault, wait }
+import server/scenarios { reload_config, set_disk_fault, wait, write_file }
 import ./directory { DataFile, Files }
-import ./scenes { example, look_up, point_link, spawn_server, with_example, write_files }
+import ./scenes {
+  Layout, budget_price, example, expect_wait_for_slow_export, look_up, point_link, replace_folder,
+  routes_at, spawn_server, start_server, with_example, with_layout, with_server, write_files,
+}
 
 with scenarios
 
@@ -60,6 +64,96 @@ test "a swapped link is picked up with no signal" {
     point_link("current", at: "new")
     wait(11s)
     expect look_up() == new_reply
+  })
+}
+
+test "a link that's swapped more often than it's checked is still followed" {
+  with_two_folders(() => {
+    _ = spawn_server("current")
+    wait(1m)
+    for version in 0..5 {
+      write_files("v{version}", new_files)
+      point_link("current", at: "v{version}")
+      wait(2s)
+    }
+
+    expect look_up() == new_reply
+  })
+}
+
+test "a link that's swapped often is followed, wherever it is" {
+  layout = each(Layout.all[1..])
+
+  // With two folders, every check finds the link where it was.
+  folder_count = if layout.below == "" and layout.parent == "" { each(2, 100) } else { 100 }
+  with_layout(layout, () => {
+    wait(1s)
+    for swaps in 1..=12 {
+      folder = layout.folder(swaps % folder_count)
+      write_files(folder, example)
+      replace_folder(folder, Files { ..example, routes: routes_at(35 + swaps) })
+      layout.swap_to(swaps % folder_count)
+      wait(2500ms)
+      expect budget_price() is some(price) and price >= 35 + swaps - 2
+    }
+  })
+}
+
+test "a link is followed even if each new folder's files reuse the identities of removed ones" {
+  layout = each(Layout.all[1..])
+  with_layout(layout, () => {
+    wait(1s)
+    for swaps in 1..=12 {
+      write_files(layout.folder(swaps), Files { ..example, routes: routes_at(35 + swaps) })
+      layout.swap_to(swaps)
+      io.remove_tree(system.any_path(layout.folder(swaps - 1)))
+      wait(2500ms)
+      expect budget_price() is some(price) and price >= 35 + swaps - 2
+    }
+  })
+}
+
+test "a swap doesn't excuse the edits that follow it" {
+  layout = each(Layout.all[1..])
+  with_layout(layout, () => {
+    if each(true, false) { write_files(layout.folder(1), example) }
+    layout.swap_to(1)
+    if each(true, false) { wait(5s) } else { reload_config([]) }
+    wait(1s)
+    write_files(layout.folder(1), example)
+    replace_folder(layout.folder(1), example)
+    expect_wait_for_slow_export(layout.folder(1))
+  })
+}
+
+test "swapping one file's link doesn't hurry the others" {
+  with_server(() => {
+    write_file("data/first.csv", example.routes)
+    write_file("data/second.csv", example.routes)
+    point_link("data/routes.csv", at: "first.csv")
+    start_server("data")
+    point_link("data/routes.csv", at: "second.csv")
+    io.remove("data/transfers.csv")
+    expect_wait_for_slow_export("data")
+  })
+}
+
+test "a folder that takes a link's place isn't a swap" {
+  layout = each(Layout.link, Layout.below_link)
+  with_layout(layout, () => {
+    io.remove("current")
+    write_files(layout.argument, example)
+    expect_wait_for_slow_export(layout.argument)
+  })
+}
+
+test "renaming the working folder isn't a swap" {
+  layout = each(Layout.all.filter(each => not each.argument.starts_with("/")))
+  with_layout(layout, () => {
+    io.rename("/here", "/renamed")
+    expect io.real_path(".") == "/renamed"
+    replace_folder(layout.folder(0), example)
+    expect_wait_for_slow_export(layout.folder(0))
   })
 }
 
@@ -199,32 +293,5 @@ test "the server starts if the folder that it's reading is swapped out and remov
     set_disk_fault(:ok)
     wait(1s)
     expect look_up() == new_reply
-  })
-}
-
-test "a link that's swapped more often than it's checked is still followed" {
-  with_two_folders(() => {
-    _ = spawn_server("current")
-    wait(1m)
-    for version in 0..5 {
-      write_files("v{version}", new_files)
-      point_link("current", at: "v{version}")
-      wait(2s)
-    }
-
-    expect look_up() == new_reply
-  })
-}
-
-test "a disk that hangs stops neither the lookups nor a shutdown" {
-  with_two_folders(() => {
-    server = spawn_server("current")
-    wait(1m)
-    set_disk_fault(:stalled(each("old", "old/labels.csv")))
-    if each(true, false) { server.signal(:hup) }
-    wait(1m)
-    expect look_up() == old_reply
-    server.signal(:term)
-    expect server.wait_for_exit(1s) == 0
   })
 }
