@@ -6,8 +6,8 @@ import server/scenarios { Checkpoint, checkpoint, reload_config, remove_file, wa
 import ./directory { DataFile }
 import ./samples { Lookup }
 import ./scenes {
-  dearer_reply, dearer_routes, example, look_up, run_server_until_exit, start_server, usual_reply,
-  with_example, with_server,
+  dearer_reply, dearer_routes, example, expect_usual_reply_for, look_up, point_link,
+  run_server_until_exit, start_server, usual_reply, with_example, with_server,
 }
 
 with scenarios
@@ -123,6 +123,21 @@ test "a quoted note may not have a line feed" {
   expect_refused("transfers.csv", broken, line: 2)
 }
 
+test "extra columns are ignored, unless two have the same name" {
+  with_example(() => {
+    write_file("data/transfers.csv", "number,carrier,effective,note,note\n")
+    result = run_server_until_exit("data")
+    expect result.exit_code == 2
+    expect result.stderr.contains("transfers.csv: two columns have the same name, on line 1")
+
+    write_file("data/transfers.csv", "number,carrier,effective,note,remark\n")
+    start_server("data")
+    expect look_up().ends_with(
+      `"carrier":"safaricom","parts":1,"routes":[{"route":"direct","price":80,"total":80}]}`
+    )
+  })
+}
+
 test "a carrier that's spelled in two cases is refused, where the second spelling first appears" {
   (prefix, line) = each(("072", 4), ("070", 3))
   expect_refused("prefixes.csv", example.prefixes.replace("{prefix},saf", "{prefix},Saf"), line)
@@ -150,6 +165,20 @@ test "a file that can't be read is named, and isn't said to be changing" {
     expect since.was_logged("reload: failed") and since.was_logged(name)
     wait(2m)
     expect not since.was_logged("chang") and look_up() == usual_reply
+  })
+}
+
+test "a link to a file outside the data folder isn't followed" {
+  with_server(() => {
+    write_file("outside/dearer.csv", dearer_routes)
+    point_link("data/routes.csv", at: each("../outside/dearer.csv", "/here/outside/dearer.csv"))
+    since = checkpoint()
+    reload_config([])
+    wait(1s)
+    expect since.log_lines()
+      .any(line => line.contains("reload: failed") and line.contains("routes.csv"))
+    expect_usual_reply_for(11)
+    expect run_server_until_exit("data").exit_code == 1
   })
 }
 
@@ -223,5 +252,19 @@ test "a file that has lost most of its rows is loaded, with a warning" {
     wait(1s)
     expect look_up().ends_with(`"routes":[]}`)
     expect since.was_logged("Was it truncated?")
+  })
+}
+
+test "a file is warned of only if it has shrunk by more than half" {
+  (size, is_warned_of) = each((200, false), (199, true))
+  with_example(() => {
+    write_file("data/labels.csv", example.labels.pad_end(400, '\n'))
+    start_server("data")
+    since = checkpoint()
+    reload_config([("data/labels.csv", example.labels.pad_end(size, '\n'))])
+    wait(1s)
+    expect since.was_logged("reload: done") and look_up() == usual_reply
+    expect warnings(since).size == Int(is_warned_of)
+    expect since.was_logged("labels.csv had 400 bytes and now has {size}.") == is_warned_of
   })
 }

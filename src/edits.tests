@@ -21,6 +21,20 @@ test "an edit is picked up with no signal" {
   })
 }
 
+test "a file with a new time is reloaded once, though its text is the same" {
+  with_server(() => {
+    wait(1s)
+    write_file("newer", "")
+    newer = io.stat("newer") else panic("the file is there")
+    since = checkpoint()
+    file_details.set_times("data/routes.csv", newer.modified, newer.modified)
+    expect_usual_reply_for(11)
+    expect since.log_lines() == ["reload: done"]
+    expect_usual_reply_for(90)
+    expect since.log_lines() == ["reload: done"]
+  })
+}
+
 test "a new mode, a backup's hard link or a link that's made again causes no reload" {
   with_layout(:link, () => {
     since = checkpoint()

@@ -1,9 +1,12 @@
 // Scenes in which the server starts, answers and stops.
 import json
-import server/scenarios { checkpoint, reload_config, send_sigterm, wait, write_file }
+import server/scenarios {
+  checkpoint, reload_config, send_sigterm, set_disk_fault, wait, write_file,
+}
 import ./samples { Lookup, TextLookup }
 import ./scenes {
-  dearer_routes, example, look_up, send, start_server, usual_reply, with_example, with_server,
+  dearer_routes, example, look_up, send, spawn_server, start_server, usual_reply, with_example,
+  with_server,
 }
 
 with scenarios
@@ -38,6 +41,26 @@ test "a transferred number gets its new carrier's routes, and the next number it
     expect look_up(Lookup { number: "0712345679" }).ends_with(
       `"carrier":"safaricom","parts":2,"routes":[{"route":"direct","price":80,"total":160}]}`
     )
+  })
+}
+
+test "a free route is first, a tie goes by the names' bytes, and a label may be repeated" {
+  with_example(() => {
+    write_file("data/routes.csv", example.routes + "Zawadi,airtel,35,gsm7\nbure,airtel,0,gsm7\n")
+    labels = "Zawadi,airtel,DUKA\nbure,airtel,DUKA\n"
+    write_file("data/labels.csv", example.labels + labels.repeat(2))
+    start_server("data")
+    expect look_up()
+      == `{"reply_to":"1","number":"+254712345678","carrier":"airtel","parts":1,"routes":[`
+        + `{"route":"bure","price":0,"total":0},{"route":"Zawadi","price":35,"total":35},`
+        + `{"route":"budget","price":35,"total":35},{"route":"direct","price":60,"total":60}]}`
+  })
+}
+
+test "a number with a line feed is refused, and half a surrogate pair in an id becomes U+FFFD" {
+  with_server(() => {
+    request = `{"id":"a\ud83d","number":"0712345678\n","label":"DUKA","length":1,"alphabet":"gsm7"}`
+    expect send(request) == "\{\"reply_to\":\"a\u{fffd}\",\"error\":\"bad_number\"}"
   })
 }
 
@@ -95,5 +118,41 @@ test "SIGTERM stops the server at once" {
     since = checkpoint()
     send_sigterm()
     expect since.exit_codes() == [0] and checkpoint().at - since.at < 1000
+  })
+}
+
+// Holds up the first load for two seconds, and calls `send_signal` halfway through.
+fn signal_during_first_load(send_signal: concurrent fn()) {
+  since = checkpoint()
+  set_disk_fault(:stalled("data/transfers.csv"))
+  tasks.all(
+    () => start_server("data"),
+    () => {
+      wait(1s)
+      send_signal()
+    },
+    () => {
+      wait(2s)
+      expect since.output() == "" and since.exit_codes() == []
+      set_disk_fault(:ok)
+    },
+  )
+}
+
+test "a SIGHUP during the first load causes one reload, once the server is listening" {
+  with_example(() => {
+    since = checkpoint()
+    signal_during_first_load(() => reload_config([]))
+    wait(2m)
+    expect since.log_lines() == ["reload: done"]
+    expect since.exit_codes() == [] and look_up() == usual_reply
+  })
+}
+
+test "a SIGTERM during the first load stops the server cleanly, once the data has loaded" {
+  with_example(() => {
+    since = checkpoint()
+    signal_during_first_load(() => send_sigterm())
+    expect since.exit_codes() == [0]
   })
 }

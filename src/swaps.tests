@@ -6,8 +6,9 @@ import tasks
 import server/scenarios { reload_config, set_disk_fault, wait, write_file }
 import ./directory { DataFile, Files }
 import ./scenes {
-  Layout, budget_price, example, expect_wait_for_slow_export, look_up, point_link, replace_folder,
-  routes_at, spawn_server, start_server, with_example, with_layout, with_server, write_files,
+  Layout, budget_price, dearer_reply, dearer_routes, example, expect_usual_reply_for,
+  expect_wait_for_slow_export, look_up, point_link, replace_folder, routes_at, spawn_server,
+  start_server, with_example, with_layout, with_server, write_files,
 }
 
 with scenarios
@@ -154,6 +155,33 @@ test "renaming the working folder isn't a swap" {
     expect io.real_path(".") == "/renamed"
     replace_folder(layout.folder(0), example)
     expect_wait_for_slow_export(layout.folder(0))
+  })
+}
+
+// Both versions' paths end in app/data, so the swap changes none of their last names.
+fn swap_app_after_starting_on(folder: Str) {
+  write_files("v1/app/data", example)
+  write_files("v2/app/data", Files { ..example, routes: dearer_routes })
+  point_link("current", at: "v1/app")
+  start_server(folder)
+  wait(1s)
+  point_link("current", at: "v2/app")
+}
+
+test "with a relative path, a swap that looks like a renamed working folder waits like an edit" {
+  with_example(() => {
+    swap_app_after_starting_on("current/data")
+    expect_usual_reply_for(5)
+    wait(6s)
+    expect look_up() == dearer_reply
+  })
+}
+
+test "with an absolute path, a swap skips the wait even if the path's last names stay the same" {
+  with_example(() => {
+    swap_app_after_starting_on("/here/current/data")
+    wait(5s)
+    expect look_up() == dearer_reply
   })
 }
 
