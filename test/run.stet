@@ -5,13 +5,11 @@ import exec
 import file_details
 import io
 import json { Json }
-import net
-import settings
 import tasks
+import ./built_server { Client, Server, max_datagram_size }
 
 const transfer_count = 1_000_000
 const route_count = 128
-const max_datagram_size = 65_507
 
 data Request is Json {
   id: Text,
@@ -65,76 +63,63 @@ fn point_link_at(folder: Path) {
   io.rename("next", "data")
 }
 
-fn connect(port: net.Port) -> net.Socket {
-  :ok(socket) = Udp.connect("127.0.0.1", port) else panic("there's no socket")
-  socket
-}
-
-fn exchange(socket: net.Socket, datagram: [u8]) -> List<u8> {
-  if Udp.write(socket, datagram) is not :sent { panic("couldn't send") }
-  var bytes = List<u8>()
-  received = tasks.limit_waits(20s, () => Udp.receive(socket, edit bytes, max_datagram_size))
-  if received is not :ok(_, _) { panic("there was no reply") }
-  bytes
-}
-
-fn ask(socket: net.Socket, request: Request) -> Reply {
-  reply = json.decode<Reply>(exchange(socket, json.encode(request)))
+fn ask(client: Client, request: Request) -> Reply {
+  reply = json.decode<Reply>(client.exchange(json.encode(request)))
   if reply.reply_to != request.id { panic("the reply is to another request") }
   reply
 }
 
-fn check_largest_datagrams(port: net.Port) {
+fn check_largest_datagrams(server: Server) {
   var request = Request { id: "large", number: nth_number(transfer_count) }
   request.number += " ".repeat(max_datagram_size - json.encode(request).size)
-  totals = ask(connect(port), request).routes.map(offer => offer.total)
+  totals = ask(server.connect(), request).routes.map(offer => offer.total)
   if totals.size != route_count or not totals.is_sorted() { panic("wrong routes") }
 }
 
-fn check_largest_texts(port: net.Port) {
-  socket = connect(port)
+fn check_largest_texts(server: Server) {
+  client = server.connect()
   var request = TextRequest { id: "text", number: nth_number(transfer_count), text: "" }
   request.text = "a".repeat(max_datagram_size - json.encode(request).size)
-  if json.parse(exchange(socket, json.encode(request))).at("error").text() != "too_long" {
+  if json.parse(client.exchange(json.encode(request))).at("error").text() != "too_long" {
     panic("a text that fills a datagram wasn't too long")
   }
 
   // Each of these fills 255 parts.
   for (character, count) in [("a", 39_015), ("€", 19_380), ("’", 17_085), ("\u{1f600}", 8415)] {
     request.text = character.repeat(count)
-    offers = json.decode<Reply>(exchange(socket, json.encode(request))).routes
+    offers = json.decode<Reply>(client.exchange(json.encode(request))).routes
     if offers.count(offer => offer.total == 255 * offer.price) != route_count {
       panic("wrong routes for a text")
     }
   }
 }
 
-fn check_split(port: net.Port, text: Str, expected: [Int]) {
+fn check_split(server: Server, text: Str, expected: [Int]) {
   request = TextRequest { id: "words", number: nth_number(transfer_count), text }
-  reply = json.decode<TextReply>(exchange(connect(port), json.encode(request)))
+  reply = json.decode<TextReply>(server.connect().exchange(json.encode(request)))
   if reply.splits.gsm7 != expected { panic("wrong split for a text of words") }
 }
 
-fn check_largest_texts_of_words(port: net.Port) {
+fn check_largest_texts_of_words(server: Server) {
   check_split(
-    port,
+    server,
     "a".repeat(150) + (" " + "b".repeat(152)).repeat(254),
     [151] + List.filled(253, 153) + [152],
   )
 
   // With its words whole, this would take 386 parts.
-  check_split(port, ("a".repeat(100) + " ").repeat(386), List.filled(254, 153) + [124])
+  check_split(server, ("a".repeat(100) + " ").repeat(386), List.filled(254, 153) + [124])
 }
 
 // What a transferred number gets from one load of the data.
 data Terms { carrier: Text, prices: List<Int> }
 
-fn ask_until_reloaded(port: net.Port, sender: Int, before: Terms, after: Terms) {
-  socket = connect(port)
+fn ask_until_reloaded(server: Server, sender: Int, before: Terms, after: Terms) {
+  client = server.connect()
   deadline = Clock.monotonic() + 50s
   while Clock.monotonic() < deadline {
     index = Random.below(transfer_count)
-    reply = ask(socket, Request { id: "{sender}-{index}", number: nth_number(index) })
+    reply = ask(client, Request { id: "{sender}-{index}", number: nth_number(index) })
     terms = Terms { carrier: reply.carrier, prices: reply.routes.map(offer => offer.price) }
     if terms == after { return }
     if terms != before { panic("a reply is from neither the old data nor the new") }
@@ -143,46 +128,29 @@ fn ask_until_reloaded(port: net.Port, sender: Int, before: Terms, after: Terms) 
   panic("the new transfers were never used")
 }
 
-fn start_server(port: net.Port, take env: List<exec.Variable> = []) -> exec.Child {
-  program = Env.get("PROGRAM") else panic("PROGRAM isn't set")
-  command = exec.any_program(program, ["--listen", "127.0.0.1:{port}", "--data", "data"])
-  :started(server) = exec.start(command, exec.Start {
-    output: :pipe,
-    error: :file("server.log", :append),
-    env,
-  }) else panic("the server didn't start")
-
-  if Exec.stream(server, :output)?.next() is none { panic("the server didn't start") }
-  server
-}
-
-fn stop_server(server: exec.Child) {
-  if exec.stop(server, :term, 10s) is not :exited(0) { panic("the server didn't stop cleanly") }
-}
-
-fn check_large_data(port: net.Port) {
+fn check_large_data() {
   save_data("first", 10)
   save_data("second", 20)
   point_link_at("first")
-  server = start_server(port)
+  server = Server.start("data")
 
-  check_largest_datagrams(port)
-  check_largest_texts(port)
-  check_largest_texts_of_words(port)
+  check_largest_datagrams(server)
+  check_largest_texts(server)
+  check_largest_texts_of_words(server)
 
   original = Terms { carrier: "airtel", prices: [10] }
   edited = Terms { carrier: "telkom", prices: [10] }
   save_transfers("first", "telkom")
-  if Exec.signal(server, :hup, false) is not :done { panic("couldn't send SIGHUP") }
-  _ = tasks.map_index(16, sender => ask_until_reloaded(port, sender, original, edited))
+  server.hang_up()
+  _ = tasks.map_index(16, sender => ask_until_reloaded(server, sender, original, edited))
 
   // This changes the carrier and the price together.
   swapped = Terms { carrier: "airtel", prices: [20] }
   point_link_at("second")
-  if Exec.signal(server, :hup, false) is not :done { panic("couldn't send SIGHUP") }
-  _ = tasks.map_index(16, sender => ask_until_reloaded(port, sender, edited, swapped))
+  server.hang_up()
+  _ = tasks.map_index(16, sender => ask_until_reloaded(server, sender, edited, swapped))
 
-  stop_server(server)
+  server.stop()
 }
 
 fn save_one_transfer(carrier: Str) {
@@ -192,28 +160,28 @@ fn save_one_transfer(carrier: Str) {
   )
 }
 
-fn first_carrier(socket: net.Socket) -> Text {
-  ask(socket, Request { id: "first", number: nth_number(0) }).carrier
+fn first_carrier(client: Client) -> Text {
+  ask(client, Request { id: "first", number: nth_number(0) }).carrier
 }
 
 // Reloads, and keeps asking until the log has another line with `outcome` in it. Returns the
 // carriers that the replies named, in order and without repeats.
-fn carriers_during_reload(server: exec.Child, socket: net.Socket, outcome: Str) -> List<Text> {
-  var carriers: List<Text> = [first_carrier(socket)]
-  logged = io.read_text("server.log").count(outcome)
-  if Exec.signal(server, :hup, false) is not :done { panic("couldn't send SIGHUP") }
+fn carriers_during_reload(server: Server, client: Client, outcome: Str) -> List<Text> {
+  var carriers: List<Text> = [first_carrier(client)]
+  logged = server.log().count(outcome)
+  server.hang_up()
   deadline = Clock.monotonic() + 50s
-  while io.read_text("server.log").count(outcome) == logged {
+  while server.log().count(outcome) == logged {
     if Clock.monotonic() > deadline { panic("the reload never ended as it should") }
-    carriers.push_unique(first_carrier(socket))
+    carriers.push_unique(first_carrier(client))
   }
 
-  carriers.push_unique(first_carrier(socket))
+  carriers.push_unique(first_carrier(client))
   carriers
 }
 
-fn check_edit_is_refused(server: exec.Child, socket: net.Socket, reason: Str) {
-  if carriers_during_reload(server, socket, reason) != ["airtel"] {
+fn check_edit_is_refused(server: Server, client: Client, reason: Str) {
+  if carriers_during_reload(server, client, reason) != ["airtel"] {
     panic("the last good data wasn't kept")
   }
 }
@@ -222,15 +190,15 @@ const small_files: List<Path> = [
   "small/prefixes.csv", "small/transfers.csv", "small/routes.csv", "small/labels.csv",
 ]
 
-fn check_unloadable_edits(port: net.Port) {
+fn check_unloadable_edits() {
   save_data("small", 10)
   save_one_transfer("airtel")
   point_link_at("small")
-  server = start_server(port, [exec.Variable { name: "STET_MEMORY", value: "64M" }])
-  socket = connect(port)
+  server = Server.start("data", env: [exec.Variable { name: "STET_MEMORY", value: "64M" }])
+  client = server.connect()
 
   save_transfers("small", "telkom")
-  check_edit_is_refused(server, socket, "out of memory")
+  check_edit_is_refused(server, client, "out of memory")
   save_one_transfer("airtel")
 
   // The first of these can't be read, and the second only grows too large as it's parsed.
@@ -238,7 +206,7 @@ fn check_unloadable_edits(port: net.Port) {
     for path in small_files {
       good = io.read_text(path)
       io.save(path, text)
-      check_edit_is_refused(server, socket, "out of memory")
+      check_edit_is_refused(server, client, "out of memory")
       io.save(path, good)
     }
   }
@@ -246,19 +214,18 @@ fn check_unloadable_edits(port: net.Port) {
   // Nobody writes to this pipe, so a read of it would never end.
   io.remove("small/transfers.csv")
   file_details.make_pipe("small/transfers.csv", 0o600)
-  check_edit_is_refused(server, socket, "regular file")
+  check_edit_is_refused(server, client, "regular file")
   io.remove("small/transfers.csv")
 
   save_one_transfer("telkom")
-  if carriers_during_reload(server, socket, "reload: done").last() != "telkom" {
+  if carriers_during_reload(server, client, "reload: done").last() != "telkom" {
     panic("the mended data wasn't loaded")
   }
 
-  stop_server(server)
+  server.stop()
 }
 
 fn main() {
-  port = settings.port("PORT") else panic("PORT isn't set")
-  check_large_data(port)
-  check_unloadable_edits(port)
+  check_large_data()
+  check_unloadable_edits()
 }
