@@ -10,18 +10,20 @@ import ./links { Links }
 const max_reads = 5
 
 // What's known without reading the files. Each list has an item for each file.
-pub data Listing {
+data Listing {
   stats: List<io.Stat?>,  // none if it can't be reached
   targets: List<Text?>,   // where in the folder it leads, if it's a link
   links: Links,
 }
 
 // An edit can keep a file's size and time, and then only its checksum differs.
-pub data Version { listing: Listing, checksums: List<u64?> }
+pub type Version { listing: Listing, checksums: List<u64?> }
 
 pub fn Version.has_same_files(self, other: Version) -> Bool {
   @listing.stats == other.listing.stats and @checksums == other.checksums
 }
+
+pub fn Version.size_of(self, file: DataFile) -> Int? { @listing.stats[Int(file)]?.size }
 
 // A file may still be being written unless it has stood since `earlier`, or a swapped link has
 // brought it in whole.
@@ -77,16 +79,20 @@ fn read_file(folder: Path, opened: io.Folder, file: DataFile) -> List<u8> {
   }
 }
 
-// If the files look as they did in `recent`, they aren't read again. If one can't be reached,
-// loading it says why.
-pub fn version_of(folder: Path, recent: Version?) -> Version {
+// Where a version's checksums come from.
+pub type Checksums =
+  | read_afresh
+  | reuse_from(Version)  // They're still read if any file looks different from this version's.
+
+// If a file can't be reached, loading it says why.
+pub fn version_of(folder: Path, source: Checksums) -> Version {
   opened = io.Folder.open_to_read(folder) catch _ {
     listing = Listing { stats: all_none(), targets: all_none(), links: Links.to(folder) }
     return Version { listing, checksums: all_none() }
   }
 
   listing = list_in(folder, opened)
-  if recent is some(known) and known.listing.stats == listing.stats {
+  if source is :reuse_from(known) and known.listing.stats == listing.stats {
     return Version { ..known, listing }
   }
 

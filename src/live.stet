@@ -2,7 +2,7 @@
 import cores
 import error
 import tasks
-import ./data_folder { Version }
+import ./data_folder { Checksums, Version }
 import ./directory { Directory, Files }
 
 pub shared port Live = Latest { get, version, set }
@@ -15,17 +15,21 @@ fn Latest.version(self) -> Version { @source }
 
 fn Latest.set(edit self, take latest: Latest) { self = latest }
 
-// Data that's too large for memory only fails the load, and doesn't end the server. Given an
-// `earlier` version, it loads only files that have settled since then.
-pub fn load(folder: Path, earlier: Version?) -> Latest {
-  tasks.isolated(() => read_and_parse(folder, earlier)) catch tasks.StopReport(stop) {
+// The wait that keeps a file from being loaded while it's still being written.
+pub type Wait =
+  | skipped              // The files are taken as finished.
+  | began_with(Version)  // They're loaded only if they've settled since this version.
+
+// Data that's too large for memory only fails the load, and doesn't end the server.
+pub fn load(folder: Path, wait: Wait) -> Latest {
+  tasks.isolated(() => read_and_parse(folder, wait)) catch tasks.StopReport(stop) {
     fail error.new(503, "the load was stopped: {stop.reason}")
   }
 }
 
-fn read_and_parse(folder: Path, earlier: Version?) -> Latest {
+fn read_and_parse(folder: Path, wait: Wait) -> Latest {
   (files, source) = cores.without_blocking(() => data_folder.read_one_version(folder))
-  if earlier is some(version) and not source.is_settled_since(version) {
+  if wait is :began_with(earlier) and not source.is_settled_since(earlier) {
     fail error.new(503, "a data file changed again just as it was read")
   }
 
@@ -37,8 +41,8 @@ fn read_and_parse(folder: Path, earlier: Version?) -> Latest {
   Latest { loaded, source }
 }
 
-pub fn version_of(folder: Path, recent: Version?) -> Version {
-  cores.without_blocking(() => data_folder.version_of(folder, recent))
+pub fn version_of(folder: Path, checksums: Checksums) -> Version {
+  cores.without_blocking(() => data_folder.version_of(folder, checksums))
 }
 
 fn parse(files: Files) -> Frozen<Directory> {

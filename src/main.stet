@@ -76,7 +76,7 @@ fn main() -> u8 {
   options = cli.read<Options>("route-lookup")
   folder = options.data.path()
   _serving = serving.begin()
-  with Live = live.load(folder, earlier: none) {
+  with Live = live.load(folder, wait: :skipped) {
     socket = net.listen_udp(options.listen.host, options.listen.port)
     port = LocalPort.of_socket(socket) else panic("an open UDP socket has a port")
     Console.line("listening on {options.listen.line_with_port(port)}")
