@@ -3,7 +3,7 @@ import file_details
 import io
 import system
 import server/scenarios { Checkpoint, checkpoint, reload_config, remove_file, wait, write_file }
-import ./directory { DataFile }
+import ./data_files { DataFile }
 import ./samples { Lookup }
 import ./scenes {
   dearer_reply, dearer_routes, example, expect_usual_reply_for, look_up, point_link,
@@ -35,7 +35,7 @@ test "whatever bytes a bad row has, the server names its file and line, and exit
   noise: List<u8>,
 ) {
   file = each(DataFile.all)
-  (name, good) = (file.file_name, example.text_of(file))
+  (name, good) = (file.file_name, example.get(file))
   with_example(() => {
     // No file allows an empty first cell.
     write_file("data/{name}", concat([good, ",", noise.filter(byte => byte != '\n')]))

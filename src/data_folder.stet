@@ -4,7 +4,7 @@ import error
 import io
 import runtime
 import xxh
-import ./directory { DataFile, Files }
+import ./data_files { DataFile, Files, per_file }
 import ./links { Links }
 
 const max_reads = 5
@@ -54,14 +54,14 @@ pub fn read_one_version(folder: Path) -> (Files, Version) {
   for _ in 0..max_reads {
     opened = io.Folder.open_to_read(folder)
     listing = list_in(folder, opened)
-    files = directory.read_files(file => read_file(folder, opened, file)) catch e {
+    files = per_file(file => file.decode(read_file(folder, opened, file))) catch e {
       // The operator may have swapped the link, and then removed the folder that was being read.
       if has_changed(folder, listing) { continue }
       fail e
     }
 
     if has_changed(folder, listing) { continue }
-    checksums: List<u64?> = DataFile.all.map(file => xxh.xxh64(files.text_of(file)))
+    checksums: List<u64?> = DataFile.all.map(file => xxh.xxh64(files.get(file)))
     return (files, Version { listing, checksums })
   }
 

@@ -1,9 +1,10 @@
-// All that lookups read, and the operator's CSV files that it comes from.
+// All that lookups read, and the rules for adding each row of the data to it.
 import csv
 import settings
-import system
 import time
 import ./carriers { Carrier, Carriers, Transfer }
+import ./csv_rows { each_row }
+import ./data_files { Files }
 import ./messages { Alphabet, Label }
 import ./numbers { Prefix }
 import ./routes { Price, Route, RouteName, Routes }
@@ -22,16 +23,12 @@ pub type Directory {
   claim every name in @carrier_names { @spellings.get(name.lower_ascii()) == name }
   claim every lower, name in @spellings { @carrier_names.has(name) and name.lower_ascii() == lower }
 
-// The text of each file.
-pub data Files { prefixes: Text, transfers: Text, routes: Text, labels: Text }
-
 data PrefixRow is csv.Csv { prefix: Text, carrier: Carrier }
 data TransferRow is csv.Csv { number: Text, carrier: Carrier, effective: Text }
 data RouteRow is csv.Csv { route: RouteName, carrier: Carrier, price: Price, alphabets: Text }
 data LabelRow is csv.Csv { route: RouteName, carrier: Carrier, label: Label }
 
 table RowProblem       | message: Str {
-  line_break           | "a cell has a line break in it, perhaps after a stray quote"
   bad_prefix           | "the prefix must be the start of a mobile number, such as 071"
   repeated_prefix      | "the prefix is already listed"
   second_spelling      | "the carrier differs from an earlier one only in the case of its letters"
@@ -45,51 +42,8 @@ table RowProblem       | message: Str {
   unknown_route        | "routes.csv has no such route to this carrier"
 }
 
-pub table DataFile | file_name: Literal {
-  prefixes         | "prefixes.csv"
-  transfers        | "transfers.csv"
-  routes           | "routes.csv"
-  labels           | "labels.csv"
-}
-
-// These are spelled out so that `stet check` can see that package.stet allows them.
-pub fn DataFile.path(self, folder: Path) -> Path {
-  match self {
-    :prefixes => "{folder}/prefixes.csv"
-    :transfers => "{folder}/transfers.csv"
-    :routes => "{folder}/routes.csv"
-    :labels => "{folder}/labels.csv"
-  }
-}
-
-pub fn Files.text_of(self, file: DataFile) -> Str {
-  match file {
-    :prefixes => @prefixes
-    :transfers => @transfers
-    :routes => @routes
-    :labels => @labels
-  }
-}
-
-pub fn read_files<E>(read_file: fn(DataFile) -> List<u8> fails E) -> Files {
-  Files {
-    prefixes: as_text("prefixes.csv", read_file(:prefixes)),
-    transfers: as_text("transfers.csv", read_file(:transfers)),
-    routes: as_text("routes.csv", read_file(:routes)),
-    labels: as_text("labels.csv", read_file(:labels)),
-  }
-}
-
-fn as_text(file_name: Literal, bytes: [u8]) -> Text fails settings.Invalid {
-  if bytes.utf8() is some(text) { return text }
-
-  var line_number = 1
-  for line in bytes.split('\n') {
-    if line.utf8() is none { break }
-    line_number += 1
-  }
-
-  fail invalid(file_name, "line {line_number}: the text isn't UTF-8")
+RowProblem is Shown {
+  fn text(self) -> Text { @message }
 }
 
 // One bad row refuses all of the data, since skipping it could misroute messages.
@@ -98,62 +52,11 @@ pub fn parse(files: Files) -> Directory fails settings.Invalid {
   claim never panics
 
   var directory = Directory { carriers: Carriers(), routes: Routes() }
-  each_row<PrefixRow>("prefixes.csv", files.prefixes, row => directory.add_prefix(row))
-  each_row<TransferRow>("transfers.csv", files.transfers, row => directory.add_transfer(row))
-  each_row<RouteRow>("routes.csv", files.routes, row => directory.add_route(row))
-  each_row<LabelRow>("labels.csv", files.labels, row => directory.add_label(row))
+  each_row<PrefixRow>(files, :prefixes, row => directory.add_prefix(row))
+  each_row<TransferRow>(files, :transfers, row => directory.add_transfer(row))
+  each_row<RouteRow>(files, :routes, row => directory.add_route(row))
+  each_row<LabelRow>(files, :labels, row => directory.add_label(row))
   directory
-}
-
-fn each_row<Row: csv.Csv + Owned>(file_name: Literal, text: Str, add: fn(Row) fails RowProblem)
-    fails settings.Invalid {
-  check_header_line(file_name, text)
-  var reader = csv.named_reader(text, ',') catch e { fail invalid(file_name, "{e}") }
-
-  // Without this, an empty file or a lone row with no header would pass for a table with no rows.
-  for column in csv.column_names<Row>() {
-    if not reader.names.any(name => name.trim() == column) {
-      fail invalid(file_name, "the header has no column named {column}")
-    }
-  }
-
-  while next_row(file_name, edit reader) {
-    row = reader.decode<Row>(csv.RecordOptions { trim_cells: true }) catch e {
-      fail invalid(file_name, "{e}")
-    }
-
-    add(row) catch problem { fail bad_row(file_name, reader.line, problem) }
-  }
-}
-
-// To a reader with no column names, the header is a row like any other.
-fn check_header_line(file_name: Literal, text: Str) fails settings.Invalid {
-  var reader = csv.reader(text, ',')
-  _ = next_row(file_name, edit reader)
-}
-
-const line_breaks = ascii_set("\r\n")
-
-// CSV lets a quoted cell span lines, so two stray quotes would swallow the rows between them.
-fn next_row(file_name: Literal, edit reader: csv.Reader) -> Bool fails settings.Invalid {
-  has_row = reader.next() catch e {
-    if e.line > reader.line { fail bad_row(file_name, reader.line, :line_break) }
-    fail invalid(file_name, "{e}")
-  }
-
-  if has_row and reader.row.any(cell => cell.find_in(line_breaks) is not none) {
-    fail bad_row(file_name, reader.line, :line_break)
-  }
-
-  has_row
-}
-
-fn bad_row(file_name: Literal, line: Int, problem: RowProblem) -> settings.Invalid {
-  invalid(file_name, "line {line}: {problem.message}")
-}
-
-fn invalid(file_name: Literal, reason: Str) -> settings.Invalid {
-  settings.invalid(file_name, system.unquoted_line(reason))
 }
 
 fn Directory.add_prefix(edit self, row: PrefixRow) fails RowProblem {

@@ -3,7 +3,7 @@ import file_details
 import io
 import system
 import server/scenarios { checkpoint, reload_config, set_disk_fault, wait, write_file }
-import ./directory { DataFile }
+import ./data_files { DataFile }
 import ./scenes {
   Layout, budget_price, dearer_reply, dearer_routes, example, expect_usual_reply_for,
   expect_wait_for_slow_export, look_up, many_transfers, replace_folder, routes_at, start_server,

@@ -2,8 +2,9 @@
 import cores
 import error
 import tasks
+import ./data_files { Files }
 import ./data_folder { Checksums, Version }
-import ./directory { Directory, Files }
+import ./directory { Directory }
 
 pub shared port Live = Latest { get, version, set }
 

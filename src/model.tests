@@ -1,7 +1,8 @@
 // Compares the whole path, from CSV text and a datagram to the reply, with a plain reading of the
 // spec. Each type has few values, so that rows and lookups often meet.
 import json
-import ./directory { Files }
+import ./data_files { Files }
+import ./directory
 import ./protocol
 import ./samples { Lookup, TextLookup }
 

@@ -1,3 +1,4 @@
+import ./data_files { Files }
 import ./directory
 import ./samples { Lookup, TextLookup }
 
@@ -77,7 +78,7 @@ test "an unknown field is ignored" {
 // JSON writes each of these control characters as six bytes.
 fn widest(size: Size) -> Text { "\u{1}".repeat(size) }
 
-fn widest_files() -> directory.Files {
+fn widest_files() -> Files {
   carrier = widest(64)
   var files = samples.files()
   files.prefixes += "079,{carrier}\n"

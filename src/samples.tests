@@ -1,6 +1,6 @@
 // The data that the tests share.
 import json { Json }
-import ./directory { Files }
+import ./data_files { Files }
 
 pub const prefixes = """
   prefix,carrier

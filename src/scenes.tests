@@ -7,7 +7,7 @@ import server/scenarios {
   CommandResult, HostProcess, run_command, start, start_command, udp_connect_to, wait, write_bytes,
   write_file,
 }
-import ./directory { DataFile, Files }
+import ./data_files { DataFile, Files }
 import ./main
 import ./samples { Lookup }
 
@@ -50,7 +50,7 @@ pub fn with_example(scene: fn()) { run(autostart: false, scene) }
 
 fn run(autostart: Bool, scene: fn()) {
   words = arguments("data", usual_port)
-  files = DataFile.all.map(file => ("data/{file.file_name}", example.text_of(file)))
+  files = DataFile.all.map(file => ("data/{file.file_name}", example.get(file)))
   scenarios.run(
     main.main,
     autostart,
@@ -108,7 +108,7 @@ pub fn expect_usual_reply_for(seconds: Int) {
 }
 
 pub fn write_files(folder: Str, files: Files) {
-  for file in DataFile.all { write_file("{folder}/{file.file_name}", files.text_of(file)) }
+  for file in DataFile.all { write_file("{folder}/{file.file_name}", files.get(file)) }
 }
 
 // The old folder is kept, so the disk can't give its files' identities to the new ones.

@@ -4,7 +4,7 @@ import io
 import system
 import tasks
 import server/scenarios { reload_config, set_disk_fault, wait, write_file }
-import ./directory { DataFile, Files }
+import ./data_files { DataFile, Files }
 import ./scenes {
   Layout, budget_price, dearer_reply, dearer_routes, example, expect_usual_reply_for,
   expect_wait_for_slow_export, look_up, point_link, replace_folder, routes_at, spawn_server,

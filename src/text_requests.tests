@@ -1,6 +1,7 @@
 // Requests that have a text in place of a length, from the datagram to the reply's exact bytes.
 import json
-import ./directory { Files }
+import ./data_files { Files }
+import ./directory
 import ./protocol
 
 const files = Files {

@@ -3,8 +3,8 @@
 import cores
 import net
 import tasks
+import ./data_files { DataFile }
 import ./data_folder { Checksums, Version }
-import ./directory { DataFile }
 import ./live { Live }
 
 // This is also the five-second wait that README.md promises, since an edit is loaded once two
