@@ -57,15 +57,17 @@ fn last_names(path: Str) -> List<Text> {
 }
 
 pub fn Links.lead_elsewhere(self, earlier: Links) -> Bool {
-  are_different(@destination, earlier.destination)
+  both_exist_and_differ(@destination, earlier.destination)
     and @folder != earlier.folder
     and (@own is none) == (earlier.own is none)
 }
 
-pub fn Links.is_remade_since(self, earlier: Links) -> Bool { are_different(@own, earlier.own) }
+pub fn Links.is_remade_since(self, earlier: Links) -> Bool {
+  both_exist_and_differ(@own, earlier.own)
+}
 
 // Something that has only appeared or vanished wasn't swapped.
-pub fn are_different<T: Equal>(now: T?, was: T?) -> Bool {
+pub fn both_exist_and_differ<T: Equal>(now: T?, was: T?) -> Bool {
   now is not none and was is not none and now != was
 }
 
