@@ -45,7 +45,7 @@ pub fn Carriers.add_prefix(edit self, prefix: Prefix, carrier: Carrier) -> Bool 
 pub spec fn Carriers.history(self, number: Str) -> [Transfer] { @transfers.get(number) else [] }
 
 // Returns false, and changes nothing, if the number goes to another carrier at the same instant.
-pub fn Carriers.add_transfer(edit self, number: Number, transfer: Transfer) -> Bool {
+pub fn Carriers.add_transfer(edit self, number: Number, take transfer: Transfer) -> Bool {
   spec before = (old self).history(number)
 
   claim result == every other in before {

@@ -10,7 +10,7 @@ const line_break_message = "a cell has a line break in it, perhaps after a stray
 pub fn each_row<Row: csv.Csv + Owned, Problem: Shown>(
   files: Files,
   file: DataFile,
-  add: fn(Row) fails Problem,
+  add: fn(take Row) fails Problem,
 ) fails settings.Invalid {
   text = files.get(file)
   check_header_line(file, text)

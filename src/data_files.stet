@@ -28,16 +28,23 @@ pub fn DataFile.invalid_at(self, line: Int, reason: Str) -> settings.Invalid {
   @invalid("line {line}: {reason}")
 }
 
-pub fn DataFile.decode(self, bytes: [u8]) -> Text fails settings.Invalid {
-  if bytes.utf8() is some(text) { return text }
+pub fn DataFile.decode(self, take bytes: List<u8>) -> Text fails settings.Invalid {
+  if bytes.utf8() is none {
+    fail @invalid_at(first_line_not_utf8(bytes), "the text isn't UTF-8")
+  }
 
+  // A file can be large, and this doesn't copy it.
+  bytes.into_text() else panic("the bytes were just checked")
+}
+
+fn first_line_not_utf8(bytes: [u8]) -> Int {
   var line_number = 1
   for line in bytes.split('\n') {
     if line.utf8() is none { break }
     line_number += 1
   }
 
-  fail @invalid_at(line_number, "the text isn't UTF-8")
+  line_number
 }
 
 // One value for each file.

@@ -12,16 +12,18 @@ import ./routes { Price, Route, RouteName, Routes }
 pub type Directory {
   pub readonly carriers: Carriers,
   pub readonly routes: Routes,
-  carrier_names: Set<Text> = Set(),
-  spellings: Map<Text, Text> = Map(),  // each of those names, by its lower case
+  carrier_names: Map<Text, Text> = Map(),  // as prefixes.csv spells them, by their lower case
 }
+  claim every lower, name in @carrier_names { name.lower_ascii() == lower }
+
   // A slip of the shift key never makes two carriers out of one.
-  claim every name in @carrier_names {
-    every other in @carrier_names { name == other or name.lower_ascii() != other.lower_ascii() }
+  claim every _, name in @carrier_names {
+    every _, other in @carrier_names { name == other or name.lower_ascii() != other.lower_ascii() }
   }
 
-  claim every name in @carrier_names { @spellings.get(name.lower_ascii()) == name }
-  claim every lower, name in @spellings { @carrier_names.has(name) and name.lower_ascii() == lower }
+spec fn Directory.has_carrier(self, carrier: Str) -> Bool {
+  any _, name in @carrier_names { name == carrier }
+}
 
 data PrefixRow is csv.Csv { prefix: Text, carrier: Carrier }
 data TransferRow is csv.Csv { number: Text, carrier: Carrier, effective: Text }
@@ -61,7 +63,7 @@ pub fn parse(files: Files) -> Directory fails settings.Invalid {
 
 fn Directory.add_prefix(edit self, row: PrefixRow) fails RowProblem {
   spec digits = row.prefix.strip_prefix("0") else row.prefix
-  spec is_second_spelling = any name in old @carrier_names {
+  spec is_second_spelling = any _, name in old @carrier_names {
     name != row.carrier and name.lower_ascii() == row.carrier.lower_ascii()
   }
 
@@ -79,41 +81,39 @@ fn Directory.add_prefix(edit self, row: PrefixRow) fails RowProblem {
   }
 
   claim every name: Text {
-    @carrier_names.has(name) == ((old @carrier_names).has(name) or succeeds and name == row.carrier)
+    @has_carrier(name) == ((old self).has_carrier(name) or succeeds and name == row.carrier)
   }
 
   // A spreadsheet may have dropped the leading zero.
   prefix = Prefix.of(row.prefix.trim_prefix("0")) else fail :bad_prefix
   lower = row.carrier.lower_ascii()
-  if @spellings.get(lower) is some(first) and first != row.carrier { fail :second_spelling }
+  if @carrier_names.get(lower) is some(first) and first != row.carrier { fail :second_spelling }
   if not @carriers.add_prefix(prefix, row.carrier) { fail :repeated_prefix }
-  @carrier_names.add(row.carrier)
-  @spellings[lower] = row.carrier
+  @carrier_names[lower] = row.carrier
 }
 
 // Each of these is either new, or a slip in prefixes.csv.
 pub fn Directory.carriers_without_routes(self) -> List<Text> {
   claim every name: Text {
-    result.has(name) == (@carrier_names.has(name) and @routes.listed(name).is_empty())
+    result.has(name) == (@has_carrier(name) and @routes.listed(name).is_empty())
   }
 
-  @carrier_names.keys().filter(name => not @routes.reaches(name))
+  @carrier_names.values().filter(name => not @routes.reaches(name))
 }
 
 // A misspelled carrier would otherwise be a new one, which no message could reach.
 fn Directory.check_carrier(self, carrier: Str) fails RowProblem {
-  if not @carrier_names.has(carrier) { fail :unknown_carrier }
+  if @carrier_names.get(carrier.lower_ascii()) != carrier { fail :unknown_carrier }
 }
 
-fn Directory.add_transfer(edit self, row: TransferRow) fails RowProblem {
+fn Directory.add_transfer(edit self, take row: TransferRow) fails RowProblem {
   claim if numbers.normalize(row.number) is some(moved)
       and time.parse(row.effective) is some(instant) {
     before = (old self).carriers.history(moved)
     written = Transfer { carrier: row.carrier, effective: instant }
     conflicts = before.any(other => other.effective == instant and other.carrier != row.carrier)
     after = if fails or before.has(written) { before } else { before + [written] }
-    succeeds == (@carrier_names.has(row.carrier) and not conflicts)
-      and @carriers.history(moved) == after
+    succeeds == (@has_carrier(row.carrier) and not conflicts) and @carriers.history(moved) == after
   } else {
     fails
   }
@@ -137,7 +137,7 @@ fn Directory.add_route(edit self, row: RouteRow) fails RowProblem {
   spec before = (old self).routes.listed(row.carrier)
 
   claim succeeds
-    == (@carrier_names.has(row.carrier)
+    == (@has_carrier(row.carrier)
       and parse_alphabets(row.alphabets) returns _
       and before.size < 128
       and not before.any(route => route.name == row.route))
