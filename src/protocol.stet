@@ -1,4 +1,5 @@
-// A request is one datagram that holds a JSON object, and so is its reply.
+// A request is one datagram that holds a JSON object, and so is its reply. A request gives either a
+// message's length or its text, and each kind has its own answer.
 import json { Json }
 import ./characters
 import ./directory { Directory }
@@ -10,7 +11,7 @@ import ./splits { Splits }
 pub const max_datagram_size = 65_507  // The most that UDP carries over IPv4.
 const max_id_size = 256
 
-data Request { number: Number, message: Message, parts: Parts }
+data LengthRequest { number: Number, message: Message, parts: Parts }
 
 data TextRequest {
   number: Number,
@@ -35,7 +36,7 @@ data BriefOffer { route: RouteName, price: Price, total: Int }
 
 // A reply has no `id`, so it can't be taken for a request. Otherwise one forged datagram could set
 // two servers answering each other forever.
-data Answered is Json {
+data LengthAnswered is Json {
   reply_to: Text,
   number: Text,
   carrier: Text,
@@ -83,7 +84,7 @@ fn encode_answer(directory: Directory, id: Str, fields: json.Node, now: Moment) 
   if is_text_request(fields) {
     json.encode(answer_text(directory, id, read_text_request(fields), now))
   } else {
-    json.encode(answer(directory, id, read_request(fields), now))
+    json.encode(answer_length(directory, id, read_length_request(fields), now))
   }
 }
 
@@ -103,14 +104,14 @@ spec fn is_reply_to(
     if fields.get("text") is not none and fields.get("length") is none {
       json.spells(text, answer_text(directory, id, read_text_request(fields), now))
     } else {
-      json.spells(text, answer(directory, id, read_request(fields), now))
+      json.spells(text, answer_length(directory, id, read_length_request(fields), now))
     }
   } catch error {
     json.spells(text, Refused { reply_to: id, error })
   }
 }
 
-fn read_request(fields: json.Node) -> Request fails Refusal {
+fn read_length_request(fields: json.Node) -> LengthRequest fails Refusal {
   spec sent_number = fields.at("number").as_text() else ""
   spec sent_label = fields.at("label").as_text() else ""
   spec sent_length = fields.at("length").as_int() else -1
@@ -146,7 +147,7 @@ fn read_request(fields: json.Node) -> Request fails Refusal {
   if length < 0 { fail :bad_length }
   alphabet = read_alphabet(fields)
   parts = messages.billable_parts(length, alphabet) else fail :too_long
-  Request { number, message: Message.only_in(alphabet, label, parts), parts }
+  LengthRequest { number, message: Message.only_in(alphabet, label, parts), parts }
 }
 
 fn read_text_request(fields: json.Node) -> TextRequest fails Refusal {
@@ -212,7 +213,12 @@ fn read_alphabet(fields: json.Node) -> Alphabet fails Refusal {
   Alphabet.from_name(name) else fail :bad_alphabet
 }
 
-fn answer(directory: Directory, id: Str, request: Request, now: Moment) -> Answered fails Refusal {
+fn answer_length(
+  directory: Directory,
+  id: Str,
+  request: LengthRequest,
+  now: Moment,
+) -> LengthAnswered fails Refusal {
   spec current = directory.carriers.carrier_at(request.number, now)
 
   // **Answers.** The routes are for the carrier that's named, and for the request's own message.
@@ -232,9 +238,9 @@ fn answer(directory: Directory, id: Str, request: Request, now: Moment) -> Answe
     fails :unknown_number
   }
 
-  Request { number, message, parts } = request
+  LengthRequest { number, message, parts } = request
   carrier = directory.carriers.carrier_at(number, now) else fail :unknown_number
-  Answered {
+  LengthAnswered {
     reply_to: id,
     number: numbers.international(number),
     carrier,
