@@ -1,4 +1,4 @@
-// These two lists are copied from the ticket.
+// These two lists are copied from README.md, as a check on `gsm7_table`.
 const two_septets = "\u{c}" + `^{}\[~]|€`
 const one_septet_beyond_ascii = "£¥èéùìòÇØøÅåΔΦΓΛΩΠΨΣΘΞÆæßÉ¤¡ÄÖÑÜ§¿äöñüà"
 

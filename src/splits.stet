@@ -28,7 +28,7 @@ spec fn part_length(text: [Char], alphabet: Alphabet, sizes: [Int], part: Int) -
     - units_before(text, alphabet, start_of(sizes, part))
 }
 
-// Written from the ticket's sizes, as a check on Alphabet's table.
+// Written from the sizes in README.md, as a check on Alphabet's table.
 spec fn room(alphabet: Alphabet, parts: Int) -> Int {
   match alphabet {
     :gsm7 => if parts == 1 { 160 } else { 153 }
@@ -203,49 +203,49 @@ pub proof fn no_fewer_parts_would_do(text: [Char], alphabet: Alphabet, other: [I
     split(text, alphabet) is some(sizes) and sizes.size <= other.size
   }
 
-  filled_is_fewest(text, alphabet, fill_parts(text, alphabet, :characters), other)
+  greedy_is_fewest(text, alphabet, fill_parts(text, alphabet, :characters), other)
 }
 
-// Whether both are cuts, and a part of `filled` ends early only for a word that `other` keeps
+// Whether both are cuts, and a part of `greedy` ends early only for a word that `other` keeps
 // whole.
-spec fn is_as_tight(text: [Char], alphabet: Alphabet, filled: [Int], other: [Int]) -> Bool {
-  is_cut(text, alphabet, filled)
+spec fn is_as_tight(text: [Char], alphabet: Alphabet, greedy: [Int], other: [Int]) -> Bool {
+  is_cut(text, alphabet, greedy)
     and is_cut(text, alphabet, other)
-    and ends_early_only_for_words(text, alphabet, filled)
-    and (is_filled_cut(text, alphabet, filled) or keeps_words_whole(text, alphabet, other))
+    and ends_early_only_for_words(text, alphabet, greedy)
+    and (is_filled_cut(text, alphabet, greedy) or keeps_words_whole(text, alphabet, other))
 }
 
-proof fn filled_is_fewest(text: [Char], alphabet: Alphabet, filled: [Int], other: [Int]) {
-  require is_as_tight(text, alphabet, filled, other)
-  require filled.size == 1 or length(text, alphabet) > room(alphabet, 1)
-  claim filled.size <= other.size
+proof fn greedy_is_fewest(text: [Char], alphabet: Alphabet, greedy: [Int], other: [Int]) {
+  require is_as_tight(text, alphabet, greedy, other)
+  require greedy.size == 1 or length(text, alphabet) > room(alphabet, 1)
+  claim greedy.size <= other.size
 
-  if 1 < other.size < filled.size {
-    filled_stays_ahead(text, alphabet, filled, other, other.size)
+  if 1 < other.size < greedy.size {
+    greedy_stays_ahead(text, alphabet, greedy, other, other.size)
 
     // So this part would reach the text's end. But it has no room for something that follows it.
-    prove is_full_or_defers_word(text, alphabet, filled, other.size - 1)
+    prove is_full_or_defers_word(text, alphabet, greedy, other.size - 1)
   }
 
   prove other.size > 1 or part_length(text, alphabet, other, 0) == length(text, alphabet)
 }
 
-// After any number of parts, filling each in turn has got at least as far as any other cut.
-proof fn filled_stays_ahead(
+// After any number of parts, the greedy cut has got at least as far as the other.
+proof fn greedy_stays_ahead(
   text: [Char],
   alphabet: Alphabet,
-  filled: [Int],
+  greedy: [Int],
   other: [Int],
   part: Int,
 ) {
-  require is_as_tight(text, alphabet, filled, other)
-  require 0 <= part <= other.size, 1 < other.size < filled.size
-  claim start_of(other, part) <= start_of(filled, part)
+  require is_as_tight(text, alphabet, greedy, other)
+  require 0 <= part <= other.size, 1 < other.size < greedy.size
+  claim start_of(other, part) <= start_of(greedy, part)
 
   if part == 0 { return }
-  filled_stays_ahead(text, alphabet, filled, other, part - 1)
-  units_only_grow(text, alphabet, start_of(other, part - 1), start_of(filled, part - 1))
-  units_only_grow(text, alphabet, start_of(filled, part) + 1, start_of(other, part))
+  greedy_stays_ahead(text, alphabet, greedy, other, part - 1)
+  units_only_grow(text, alphabet, start_of(other, part - 1), start_of(greedy, part - 1))
+  units_only_grow(text, alphabet, start_of(greedy, part) + 1, start_of(other, part))
 }
 
 proof fn units_only_grow(text: [Char], alphabet: Alphabet, fewer: Int, more: Int) {
@@ -264,8 +264,8 @@ pub proof fn words_are_divided_only_to_save_parts(text: [Char], alphabet: Alphab
 
   filled = fill_parts(text, alphabet, :characters)
   by_words = fill_parts(text, alphabet, :words)
-  filled_is_fewest(text, alphabet, filled, by_words)
-  filled_is_fewest(text, alphabet, by_words, other)
+  greedy_is_fewest(text, alphabet, filled, by_words)
+  greedy_is_fewest(text, alphabet, by_words, other)
 
   // A text with no gap is one word, which is cut only if no part could hold it.
   prove if not text.any(is_gap) { keeps_words_whole(text, alphabet, filled) }
