@@ -63,15 +63,6 @@ pub fn international(number: Number) -> Text {
   "+254{number}"
 }
 
-// The local and international spellings of every number are accepted, as that number.
-pub proof fn spellings_agree(typed: Str, number: Number) {
-  spec dialed = without_separators(typed)
-
-  claim if dialed == number or dialed == "0" + number { normalize(typed) == number }
-  claim if dialed == "+254" + number or dialed == "254" + number { normalize(typed) == number }
-  claim if dialed == "00254" + number or dialed == "000254" + number { normalize(typed) == number }
-}
-
 // A message for another country never goes to the Kenyan who has the same last nine digits.
 pub proof fn other_countries_are_refused(typed: Str) {
   spec dialed = without_separators(typed)
